@@ -1,0 +1,169 @@
+// The water in the attic, beat by beat. Water falls one shelf in each beat, so everything that
+// happens is on a beat, and is counted in whole drops.
+import ./layout { Column, Layout, Pan, PanNumber, Spot, shelf_count }
+
+pub const floor_level = shelf_count
+
+// A shelf, or the floor.
+pub type Level = Int where 0 <= it <= floor_level
+pub type Drops = Int where it >= 0
+pub type Source = roof | pan(Spot)
+
+// Water in the air, which reaches its level on the next beat.
+pub data Fall { column: Column, level: Level, drops: Drops, source: Source }
+
+// Water has landed in a pan, and sounded it.
+pub data Strike { pan: PanNumber, fall: Fall }
+pub data Spill { pan: PanNumber, drops: Drops }
+
+// What happened on one beat. A miss is water that reached the floor.
+pub data Report { strikes: List<Strike> = [], spills: List<Spill> = [], misses: List<Fall> = [] }
+
+pub type Attic {
+  pub readonly layout: Layout,
+  pub readonly beat: Int = 0,
+  pub readonly leaked: Drops = 0,
+  pub readonly falling: List<Fall> = [],
+  held: Map<PanNumber, Drops> = Map(),
+  pub readonly on_floor: Drops = 0,
+}
+  // Every drop that has come through the roof is falling, in a pan or on the floor.
+  claim @leaked == @falling.sum(fall => fall.drops) + @held.values().sum() + @on_floor
+  // No water is hidden in a pan that has been taken away.
+  claim every number, _ in @held { @layout.pans.has(number) }
+
+pub fn Attic.new(layout: Layout) -> Attic {
+  claim result.has_no_drip_under_a_pan()
+
+  Attic { layout }
+}
+
+pub fn Attic.in_air(self) -> Int { @falling.sum(fall => fall.drops) }
+pub fn Attic.in_pans(self) -> Int { @held.values().sum() }
+pub fn Attic.water_in(self, number: PanNumber) -> Drops { @held.get(number) else 0 }
+
+// The figures that the page shows add up.
+pub proof fn every_drop_is_counted(attic: Attic) {
+  claim attic.leaked == attic.in_air() + attic.in_pans() + attic.on_floor
+}
+
+spec fn is_at(fall: Fall, pan: Pan) -> Bool {
+  pan.spot.column == fall.column and pan.spot.shelf == fall.level
+}
+
+spec fn is_drip_under_a_pan(fall: Fall, layout: Layout) -> Bool {
+  fall.source is :roof and any _, pan in layout.pans {
+    pan.spot.column == fall.column and pan.spot.shelf < fall.level
+  }
+}
+
+// This is false only for the few beats after a pan is put above a drip that's already falling.
+spec fn Attic.has_no_drip_under_a_pan(self) -> Bool {
+  every fall in @falling { not is_drip_under_a_pan(fall, @layout) }
+}
+
+// Plays the next beat.
+pub fn Attic.advance(edit self) -> ignorable Report {
+  claim @beat == old @beat + 1 and identical(@layout, old @layout)
+
+  // A drip never gets past a pan, and there's no pan above the one that it sounds.
+  claim if old @has_no_drip_under_a_pan() {
+    @has_no_drip_under_a_pan()
+      and every strike in result.strikes { not is_drip_under_a_pan(strike.fall, @layout) }
+  }
+
+  // Each fall that reaches a pan sounds that pan once, and nothing else sounds one.
+  claim result.strikes.map(strike => strike.fall)
+    == (old @falling).filter(fall => fall.target(@layout) is not none)
+  claim every strike in result.strikes { strike.fall.target(@layout) == strike.pan }
+
+  // No pan tips before its tipping point, and none is left standing at it or past it.
+  claim every spill in result.spills {
+    @layout.pans.get(spill.pan) is some(pan) and spill.drops >= pan.limit()
+  }
+
+  claim every number, pan in @layout.pans { @water_in(number) < pan.limit() }
+
+  @beat += 1
+  var report = @land()
+  report.spills = @tip()
+  @leak()
+  report
+}
+
+// The pan that this water lands in on the next beat.
+pub fn Fall.target(self, layout: Layout) -> PanNumber? {
+  claim every number, pan in layout.pans { (result == number) == is_at(self, pan) }
+  claim if result is some(number) { layout.pans.has(number) }
+
+  if @level == floor_level { return none }
+  layout.pan_at(Spot { shelf: @level, column: @column })
+}
+
+fn Attic.land(edit self) -> Report {
+  var report = Report {}, passing = List<Fall>()
+  for at, fall in @falling {
+    invariant @leaked
+      == @falling[at..].sum(it => it.drops)
+        + passing.sum(it => it.drops)
+        + @held.values().sum()
+        + @on_floor
+
+    if fall.target(@layout) is some(pan) {
+      @held.get_or_insert(pan, 0) += fall.drops
+      report.strikes.push(Strike { pan, fall })
+    } else if fall.level == floor_level {
+      @on_floor += fall.drops
+      report.misses.push(fall)
+    } else {
+      passing.push(Fall { ..fall, level: fall.level + 1 })
+    }
+  }
+
+  @falling = passing
+  report
+}
+
+fn Attic.tip(edit self) -> List<Spill> {
+  var spills = List<Spill>()
+  for number, pan in @layout.pans {
+    drops = @held.get(number) else continue
+    if drops < pan.limit() { continue }
+    @held[number] = 0
+    @falling.push(fall_from(pan, pan.spill_column(), drops))
+    spills.push(Spill { pan: number, drops })
+  }
+
+  spills
+}
+
+fn Attic.leak(edit self) {
+  for column, hole in @layout.holes {
+    if not hole.drips_on(@beat) { continue }
+    @leaked += 1
+    @falling.push(Fall { column, level: 0, drops: 1, source: :roof })
+  }
+}
+
+fn fall_from(pan: Pan, column: Column, drops: Drops) -> Fall {
+  Fall { column, level: pan.spot.shelf + 1, drops, source: :pan(pan.spot) }
+}
+
+// Changes the holes and pans between two beats. A pan that's moved or changed keeps its water, and
+// one that's taken away lets its water fall from where it stood.
+pub fn Attic.rearrange(edit self, layout: Layout) {
+  claim identical(@layout, layout) and @beat == old @beat
+  claim @leaked == old @leaked and @on_floor == old @on_floor
+  claim every number, _ in layout.pans { @water_in(number) == (old self).water_in(number) }
+
+  for number, pan in @layout.pans {
+    invariant every kept, _ in @held { layout.pans.has(kept) or _rest.has(kept) }
+    invariant every kept, _ in layout.pans { @held.get(kept) == (old @held).get(kept) }
+
+    if layout.pans.has(number) { continue }
+    drops = @held.swap_remove(number) else continue
+    if drops > 0 { @falling.push(fall_from(pan, pan.spot.column, drops)) }
+  }
+
+  @layout = layout
+}
