@@ -1,0 +1,75 @@
+// Finds a size at which a pan would tip on a chosen beat. A quick estimate proposes the size, and
+// playing the whole attic forward decides whether it's offered.
+import ./attic { Attic }
+import ./forecast { coming_reports, report_on }
+import ./layout { Pan, PanNumber, PanSize, largest_size, smallest_size }
+
+// How many beats ahead the page looks.
+pub const horizon = 512
+
+// The attic as it would be if this pan were swapped now for one of another size.
+pub fn resized(attic: Attic, number: PanNumber, size: PanSize) -> Attic {
+  var changed = attic, layout = attic.layout
+  if attic.layout.pans.get(number) is some(pan) { layout.put_pan(number, Pan { ..pan, size }) }
+  changed.rearrange(layout)
+  changed
+}
+
+spec fn tips_on(attic: Attic, number: PanNumber, beat: Int) -> Bool {
+  beat > attic.beat and report_on(attic, beat).spills.any(spill => spill.pan == number)
+}
+
+// The pan's own size is best if it works. Otherwise the best is the one that tips the fewest times
+// on the way, and then the one that changes the pan's note least.
+pub fn suggest_size(attic: Attic, number: PanNumber, beat: Int) -> PanSize? {
+  claim if result is some(size) { tips_on(resized(attic, number, size), number, beat) }
+
+  pan = try attic.layout.pans.get(number)
+  if beat <= attic.beat or beat > attic.beat + horizon { return none }
+  ahead = beat - attic.beat
+  working = try_every_size(attic, number, ahead).filter(trial => trial.tips.has(beat))
+  best = try working.min_by(trial => {
+    (trial.size != pan.size, trial.tips.size, (trial.size - pan.size).abs())
+  })
+
+  reports = coming_reports(resized(attic, number, best.size), ahead)
+  if reports[ahead - 1].spills.any(spill => spill.pan == number) { best.size } else { none }
+}
+
+// Those of the next `ahead` beats on which some size would tip this pan, in order.
+pub fn reachable_beats(attic: Attic, number: PanNumber, ahead: Size) -> List<Int> {
+  var is_reachable = List.filled(ahead, false)
+  for trial in try_every_size(attic, number, ahead) {
+    for beat in trial.tips { is_reachable[beat - attic.beat - 1] = true }
+  }
+
+  List.filled_by(ahead, i => i).filter(i => is_reachable[i]).map(i => attic.beat + 1 + i)
+}
+
+// The beats on which a pan of this size would tip.
+data Trial { size: PanSize, tips: List<Int> }
+
+// Water only moves down, so what lands in a pan doesn't depend on that pan's size, and one
+// forecast serves for all the sizes.
+fn try_every_size(attic: Attic, number: PanNumber, ahead: Size) -> List<Trial> {
+  pan = attic.layout.pans.get(number) else return []
+  arrivals = coming_reports(attic, ahead).map(report => {
+    report.strikes.sum(strike => if strike.pan == number { strike.fall.drops } else { 0 })
+  })
+
+  var trials = List<Trial>()
+  for size in smallest_size..=largest_size {
+    limit = Pan { ..pan, size }.limit()
+    var water = attic.water_in(number), tips = List<Int>()
+    for i, drops in arrivals {
+      water += drops
+      if water < limit { continue }
+      tips.push(attic.beat + 1 + i)
+      water = 0
+    }
+
+    trials.push(Trial { size, tips })
+  }
+
+  trials
+}

@@ -1,0 +1,50 @@
+import ./helpers { attic_after, cascade, crowded_layout, layout_of, pan_on }
+import ./layout { Hole }
+
+test "the size that's suggested holds out until the chosen beat" {
+  // Twenty drips have landed by beat 40. Sizes 5 and 10 would tip then too, but also before.
+  attic = Attic(layout_of([(2, Hole { gap: 2 })], [pan_on(0, 2, 6)]))
+  expect suggest_size(attic, 1, 40) == 20
+}
+
+test "a pan that will already tip on the beat keeps its size" {
+  expect suggest_size(Attic(cascade()), 1, 40) == 4
+}
+
+test "a lower pan can only be aimed at the beats when spills reach it" {
+  attic = Attic(cascade())
+  expect reachable_beats(attic, 2, 34) == [10, 18, 26, 34]
+  expect suggest_size(attic, 2, 26) == 9
+  expect suggest_size(attic, 2, 27) is none
+}
+
+test "there's no size for a beat that has gone or is too far off, or for a missing pan" {
+  attic = attic_after(8, cascade())
+  expect suggest_size(attic, 1, each(Int.min_value(), 0, 8, 528, Int.max_value())) is none
+  expect suggest_size(attic, 1, 520) == 4
+  expect suggest_size(attic, 3, 16) is none
+}
+
+fn really_tips(attic: Attic, number: PanNumber, size: PanSize, beat: Int) -> Bool {
+  var future = resized(attic, number, size)
+  while future.beat < beat - 1 { future.advance() }
+  future.advance().spills.any(spill => spill.pan == number)
+}
+
+type FewBeats = Int where 1 <= it <= 24
+
+test "a size is found whenever there is one" (
+  holes: (Hole, Hole),
+  pans: [Pan; 3],
+  start: FewBeats,
+  ahead: FewBeats,
+) {
+  attic = attic_after(start, crowded_layout(holes, pans))
+  beat = start + ahead
+  sizes = List.filled_by(61, i => PanSize.of(i + 4) else panic("not a size"))
+  for number, _ in attic.layout.pans {
+    is_possible = sizes.any(size => really_tips(attic, number, size, beat))
+    expect (suggest_size(attic, number, beat) is not none) == is_possible
+    expect reachable_beats(attic, number, 24).has(beat) == is_possible
+  }
+}
