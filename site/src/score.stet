@@ -1,0 +1,66 @@
+// Turns what happened on a beat into the sounds to play.
+import ./attic { Attic, Report, Strike }
+import ./layout { Column, Metal, Pan }
+import ./pitch { Tuning, steps_per_octave }
+
+// A ring is a struck pan, a swell is one note of a slow chord, and a slosh has no pitch.
+pub type Voice = ring(metal: Metal, pitch: F64) | swell(pitch: F64) | slosh
+
+pub data Sound { voice: Voice, column: Column, loudness: F64 = 1.0, beats_late: F64 = 0.0 }
+
+const longest_fill = 6
+
+// `attic` is as the reported beat left it.
+pub fn sounds_of(report: Report, attic: Attic, tuning: Tuning) -> List<Sound> {
+  var sounds = List<Sound>()
+  for strike in report.strikes {
+    pan = attic.layout.pans[strike.pan]
+    step = tuning.step_of(pan, water_when_struck(strike, report, attic))
+    if strike.fall.source is :roof {
+      sounds.push(Sound { voice: :ring(pan.metal, tuning.pitch_at(step)), column: pan.spot.column })
+    } else {
+      sounds += fill(pan, step, strike.fall.drops, tuning) + chord(pan, step, tuning)
+    }
+  }
+
+  for spill in report.spills {
+    sounds.push(slosh(attic.layout.pans[spill.pan].spot.column, spill.drops))
+  }
+
+  for miss in report.misses {
+    if miss.source is not :roof { sounds.push(slosh(miss.column, miss.drops)) }
+  }
+
+  sounds
+}
+
+// A pan that tips is struck first, while it's still full.
+pub fn water_when_struck(strike: Strike, report: Report, attic: Attic) -> Int {
+  report.spills.first_where(spill => spill.pan == strike.pan)?.drops else attic.water_in(strike.pan)
+}
+
+// A splash patters down the scale to the pan's new note, and more water takes longer.
+fn fill(pan: Pan, step: F64, drops: Int, tuning: Tuning) -> List<Sound> {
+  count = (1 + drops / 3).clamp(1, longest_fill)
+  List.filled_by(count, i => Sound {
+    voice: :ring(pan.metal, tuning.pitch_at(step + F64(count - 1 - i))),
+    column: pan.spot.column,
+    loudness: 0.4 + 0.5 * F64(i + 1) / F64(count),
+    beats_late: F64(i) / 2.0,
+  })
+}
+
+// A splash also sets the whole pan humming, with an open chord on its new note. That's moved to the
+// lowest octave, so that it lies under the drips.
+fn chord(pan: Pan, step: F64, tuning: Tuning) -> List<Sound> {
+  octave = F64(steps_per_octave)
+  root = step - (step / octave).floor() * octave
+  [0.0, 3.0, 7.0].map(above => Sound {
+    voice: :swell(tuning.pitch_at(root + above)),
+    column: pan.spot.column,
+  })
+}
+
+fn slosh(column: Column, drops: Int) -> Sound {
+  Sound { voice: :slosh, column, loudness: min(0.3 + F64(drops) / 40.0, 1.0) }
+}
