@@ -1,0 +1,27 @@
+// The picture of the attic.
+import ./geometry { scene_height, scene_width }
+import ./pan_picture { PanPicture }
+import ./playback
+import ./studio
+import ./water_picture { FallPicture, HolePicture, Puddle }
+
+pub view Scene() {
+  <div
+    class="scene"
+    class.raining={playback.is_playing}
+    style.--beat="{playback.beat_length.ms()}ms"
+  >
+    <div class="rain"></div>
+    <div class="room"></div>
+    <svg viewBox="0 0 {scene_width} {scene_height}" aria-hidden="true">
+      <Puddle drops={studio.attic.on_floor}/>
+      for column, hole in studio.layout.holes key column {
+        <HolePicture column={column} hole={hole}/>
+      }
+      for number, pan in studio.layout.pans key number { <PanPicture number={number} pan={pan}/> }
+      <g key={studio.attic.beat}>
+        for i, fall in studio.attic.falling key i { <FallPicture fall={fall}/> }
+      </g>
+    </svg>
+  </div>
+}
