@@ -1,7 +1,11 @@
 import widgets/tooltips
 import ./scene { Scene }
+import ./sound_panel { SoundPanel }
+import ./speaker { Speaker, WebSpeaker }
 import ./tally { Tally }
 import ./toolbar { Transport }
+
+with Speaker = WebSpeaker {}
 
 view Page() {
   <main class="dark">
@@ -14,6 +18,7 @@ view Page() {
     </div>
     <div class="controls">
       <Tally/>
+      <SoundPanel/>
     </div>
     <tooltips.Tooltips/>
   </main>

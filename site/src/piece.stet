@@ -10,7 +10,7 @@ pub const fastest_tempo = 300
 // In beats a minute.
 pub type Tempo = Int where slowest_tempo <= it <= fastest_tempo
 
-pub data Piece { layout: Layout, tempo: Tempo = 168, tuning: Tuning = :drizzle }
+pub data Piece { layout: Layout, tempo: Tempo = 168, tuning: Tuning = :major }
 
 pub table Preset | label: Str {
   shower         | "Evening shower"
@@ -23,9 +23,9 @@ pub table Preset | label: Str {
 pub fn Preset.piece(self) -> Piece {
   match self {
     :shower => Piece { layout: shower() }
-    :staircase => Piece { layout: staircase(), tempo: 200, tuning: :dusk }
-    :midnight => Piece { layout: midnight(), tempo: 96, tuning: :mist }
-    :downpour => Piece { layout: downpour(), tempo: 264, tuning: :temple }
+    :staircase => Piece { layout: staircase(), tempo: 200, tuning: :minor }
+    :midnight => Piece { layout: midnight(), tempo: 96, tuning: :lydian }
+    :downpour => Piece { layout: downpour(), tempo: 264, tuning: :hirajoshi }
     :bare => Piece { layout: Layout() }
   }
 }

@@ -3,10 +3,10 @@
 import ./layout { Metal, Pan, largest_size }
 
 pub table Tuning | label: Str {
-  drizzle        | "Drizzle (major)"
-  dusk           | "Dusk (minor)"
-  temple         | "Temple (hirajōshi)"
-  mist           | "Mist (lydian)"
+  major          | "Major scale"
+  minor          | "Minor scale"
+  hirajoshi      | "Hirajōshi scale"
+  lydian         | "Lydian scale"
   untuned        | "Untuned"
 }
 
@@ -19,11 +19,11 @@ const steps_when_full = 4.0
 
 // The semitones above the root of each step in an octave.
 table semitones(tuning: Tuning) -> [F64; 5] {
-  :drizzle => [0.0, 2.0, 4.0, 7.0, 9.0]
-  :dusk    => [0.0, 3.0, 5.0, 7.0, 10.0]
-  :temple  => [0.0, 2.0, 3.0, 7.0, 8.0]
-  :mist    => [0.0, 4.0, 6.0, 7.0, 11.0]
-  :untuned => [0.0, 2.4, 4.8, 7.2, 9.6]
+  :major     => [0.0, 2.0, 4.0, 7.0, 9.0]
+  :minor     => [0.0, 3.0, 5.0, 7.0, 10.0]
+  :hirajoshi => [0.0, 2.0, 3.0, 7.0, 8.0]
+  :lydian    => [0.0, 4.0, 6.0, 7.0, 11.0]
+  :untuned   => [0.0, 2.4, 4.8, 7.2, 9.6]
 }
 
 table lowest_step(metal: Metal) -> F64 {

@@ -7,7 +7,7 @@ fn pitch_of(tuning: Tuning, pan: Pan, water: Int) -> F64 {
 expect hertz(69.0) == 440.0 and hertz(57.0) == 220.0
 
 test "a filling pan walks down the scale, and stops at the brim" {
-  notes = [0, 3, 4, 8, 12, 16, 99].map(water => Tuning.drizzle.note_of(pan_on(0, 0, 16), water))
+  notes = [0, 3, 4, 8, 12, 16, 99].map(water => Tuning.major.note_of(pan_on(0, 0, 16), water))
   expect notes == ["F♯5", "F♯5", "E5", "D5", "B4", "A4", "A4"]
 }
 

@@ -1,8 +1,14 @@
 // Keeps the beat.
 import ./layout { PanNumber }
+import ./score { sounds_of }
+import ./speaker { Speaker }
 import ./studio
 
 pub var is_playing = false
+
+// How loud everything is, and the rain on the roof, in percent.
+pub var volume = 80
+pub var rain = 50
 
 // The latest beat on which each pan was struck, and tipped. A new one starts its animation again.
 pub var struck_on = Map<PanNumber, Int>()
@@ -10,6 +16,8 @@ pub var tipped_on = Map<PanNumber, Int>()
 
 pub live beat_length = 1m / studio.tempo
 
+pub fn set_volume(percent: Int) { @volume = percent }
+pub fn set_rain(percent: Int) { @rain = percent }
 pub fn toggle() { @is_playing = not @is_playing }
 
 pub fn step() {
@@ -21,6 +29,12 @@ pub fn start_over() {
   studio.dry_out()
   @struck_on = Map()
   @tipped_on = Map()
+}
+
+task follow_levels {
+  restart on @volume, @rain, @is_playing
+
+  Speaker.set_levels(F64(@volume) / 100.0, if @is_playing { F64(@rain) / 100.0 } else { 0.0 })
 }
 
 task keep_time {
@@ -40,6 +54,7 @@ task keep_time {
 
 fn play_beat() {
   report = studio.advance()
+  Speaker.play_beat(sounds_of(report, studio.attic, studio.tuning), 60.0 / F64(studio.tempo))
   for strike in report.strikes { @struck_on[strike.pan] = studio.attic.beat }
   for spill in report.spills { @tipped_on[spill.pan] = studio.attic.beat }
 }

@@ -4,7 +4,7 @@ import ./layout { Hole, Layout }
 fn voices_on(beat: Int, layout: Layout) -> List<Voice> {
   var attic = attic_after(beat - 1, layout)
   report = attic.advance()
-  sounds_of(report, attic, :drizzle).map(sound => sound.voice)
+  sounds_of(report, attic, :major).map(sound => sound.voice)
 }
 
 test "a drip over a stack of pans makes one sound, which is the top pan's" {
