@@ -1,6 +1,6 @@
 // Keeps the beat.
 import ./layout { PanNumber }
-import ./score { sounds_of }
+import ./score { Sound, sounds_of }
 import ./speaker { Speaker }
 import ./studio
 
@@ -29,6 +29,14 @@ pub fn start_over() {
   studio.dry_out()
   @struck_on = Map()
   @tipped_on = Map()
+}
+
+// Lets the listener hear a pan's note. While the rain plays, only water sounds the pans.
+pub fn tap(number: PanNumber) {
+  if @is_playing { return }
+  pan = studio.layout.pans.get(number) else return
+  pitch = studio.tuning.pitch_at(studio.tuning.step_of(pan, studio.attic.water_in(number)))
+  Speaker.play_now(Sound { voice: :ring(pan.metal, pitch), column: pan.spot.column })
 }
 
 task follow_levels {

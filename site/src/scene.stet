@@ -1,6 +1,7 @@
 // The picture of the attic.
 import ./geometry { scene_height, scene_width }
 import ./pan_picture { PanPicture }
+import ./place_buttons { PlaceButtons }
 import ./playback
 import ./studio
 import ./water_picture { FallPicture, HolePicture, Puddle }
@@ -23,5 +24,6 @@ pub view Scene() {
         for i, fall in studio.attic.falling key i { <FallPicture fall={fall}/> }
       </g>
     </svg>
+    <PlaceButtons/>
   </div>
 }

@@ -1,0 +1,60 @@
+import test_tabs { css, open_tab }
+
+with test_tabs
+
+const first_pan = "Pan 1 on shelf 1, column 2"
+
+test "a double click on an empty place adds just one thing" {
+  tab = open_tab("/")
+  tab.double_click("Poke a hole over column 1")
+  tab.double_click("Put a pan on shelf 2, column 1")
+  expect tab.count(css(".hole")) == 5 and tab.count(css(".pan")) == 9
+  expect tab.attribute("Pan 9 on shelf 2, column 1", "aria-current") == "true"
+  expect tab.attribute(css("[data-pan='9']"), "transform") == "translate(100 310)"
+}
+
+test "a dragged pan or hole moves, and leaves nothing behind" {
+  tab = open_tab("/")
+  tab.drag(first_pan, "Put a pan on shelf 2, column 9")
+  tab.drag("Hole over column 2", "Poke a hole over column 5")
+  expect tab.is_visible("Pan 1 on shelf 2, column 9") and tab.is_visible("Hole over column 5")
+  expect tab.count(css(".hole")) == 4 and tab.count(css(".pan")) == 8
+}
+
+test "a pan can't be dropped on another, or on the roof" {
+  tab = open_tab("/")
+  tab.drag(first_pan, "Pan 2 on shelf 1, column 4")
+  tab.drag(first_pan, "Poke a hole over column 1")
+  expect tab.is_visible(first_pan)
+  expect tab.count(css(".hole")) == 4 and tab.count(css(".pan")) == 8
+}
+
+test "Escape gives up a drag" {
+  tab = open_tab("/")
+  tab.point_at(first_pan, 20, 20)
+  tab.pointer_down()
+  tab.point_at("Put a pan on shelf 2, column 1", 20, 20)
+  expect tab.count(css(".target")) == 1
+  tab.press("escape")
+  tab.pointer_up()
+  expect tab.is_visible(first_pan) and tab.count(css(".target")) == 0
+}
+
+test "the keys walk about, carry a pan and take it away" {
+  tab = open_tab("/")
+  tab.focus("Hole over column 2")
+  for key in ["up", "down", "shift+right", "shift+right"] { tab.press(key) }
+  expect tab.is_focused("Pan 1 on shelf 1, column 3")
+  tab.press("delete")
+  expect tab.is_focused("Put a pan on shelf 1, column 3")
+}
+
+test "the water of a pan that's taken away is counted all the way to the floor" {
+  tab = open_tab("/")
+  for _ in 0..2 { tab.click("Play one beat") }
+  expect tab.texts(css(".tally dd")) == ["3", "2", "1", "0"]
+  tab.press_in(first_pan, "delete")
+  expect tab.texts(css(".tally dd")) == ["3", "3", "0", "0"]
+  for _ in 0..4 { tab.click("Play one beat") }
+  expect tab.texts(css(".tally dd")) == ["8", "2", "5", "1"]
+}

@@ -1,0 +1,68 @@
+// The places where things can go, and what adding, moving and removing do to a layout.
+import ./layout { Column, Hole, Layout, Pan, PanNumber, Shelf, Spot, column_count, shelf_count }
+
+pub type Place = roof(Column) | shelf(Spot)
+pub type Item = hole(Column) | pan(PanNumber)
+
+// The shelves are rows 0 and up.
+pub const roof_row = -1
+
+pub fn place_at(row: Int, column: Int) -> Place? {
+  inside = try Column.of(column)
+  if row == roof_row { return :roof(inside) }
+  :shelf(Spot { shelf: try Shelf.of(row), column: inside })
+}
+
+pub const all_places = List.filled_by((shelf_count + 1) * column_count, i => {
+  place_at(roof_row + i / column_count, i % column_count) else panic("that's inside the attic")
+})
+
+pub fn Place.row_and_column(self) -> (Int, Column) {
+  match self {
+    :roof(column) => (roof_row, column)
+    :shelf(spot) => (spot.shelf, spot.column)
+  }
+}
+
+pub fn item_at(layout: Layout, place: Place) -> Item? {
+  match place {
+    :roof(column) => if layout.holes.has(column) { :hole(column) } else { none }
+    :shelf(spot) => :pan(try layout.pan_at(spot))
+  }
+}
+
+// Pokes a hole or sets out a pan. Returns none if the place is taken.
+pub fn add_item(edit layout: Layout, place: Place) -> Item? {
+  if item_at(layout, place) is not none { return none }
+  match place {
+    :roof(column) => layout.holes[column] = Hole {}
+    :shelf(spot) => layout.add_pan(Pan { spot })
+  }
+
+  item_at(layout, place)
+}
+
+pub fn can_move(layout: Layout, from: Place, to: Place) -> Bool {
+  (from is :roof(_)) == (to is :roof(_))
+    and item_at(layout, from) is not none
+    and item_at(layout, to) is none
+}
+
+// Returns what was moved, as it's now known.
+pub fn move_item(edit layout: Layout, from: Place, to: Place) -> Item? {
+  if not can_move(layout, from, to) { return none }
+  match (try item_at(layout, from), to) {
+    (:hole(before), :roof(after)) => layout.holes[after] = try layout.holes.swap_remove(before)
+    (:pan(number), :shelf(spot)) => layout.put_pan(number, Pan { ..layout.pans[number], spot })
+    else => {}
+  }
+
+  item_at(layout, to)
+}
+
+pub fn remove_item(edit layout: Layout, item: Item) {
+  match item {
+    :hole(column) => _ = layout.holes.swap_remove(column)
+    :pan(number) => layout.remove_pan(number)
+  }
+}
