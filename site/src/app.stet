@@ -1,4 +1,5 @@
 import widgets/tooltips
+import ./inspector { Inspector }
 import ./scene { Scene }
 import ./sound_panel { SoundPanel }
 import ./speaker { Speaker, WebSpeaker }
@@ -17,6 +18,7 @@ view Page() {
       <Scene/>
     </div>
     <div class="controls">
+      <Inspector/>
       <Tally/>
       <SoundPanel/>
     </div>

@@ -141,11 +141,13 @@ fn Attic.leak(edit self) {
   for column, hole in @layout.holes {
     if not hole.drips_on(@beat) { continue }
     @leaked += 1
-    @falling.push(Fall { column, level: 0, drops: 1, source: :roof })
+    @falling.push(drip_from(column))
   }
 }
 
-fn fall_from(pan: Pan, column: Column, drops: Drops) -> Fall {
+pub fn drip_from(column: Column) -> Fall { Fall { column, level: 0, drops: 1, source: :roof } }
+
+pub fn fall_from(pan: Pan, column: Column, drops: Drops) -> Fall {
   Fall { column, level: pan.spot.shelf + 1, drops, source: :pan(pan.spot) }
 }
 

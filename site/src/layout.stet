@@ -84,6 +84,15 @@ pub fn Layout.pan_at(self, spot: Spot) -> PanNumber? {
   none
 }
 
+// The pan that water meets first, as it falls down a column from just above this shelf.
+pub fn Layout.first_pan_in(self, column: Column, from_shelf: Int) -> PanNumber? {
+  for shelf in from_shelf..shelf_count {
+    if @pan_at(Spot { shelf, column }) is some(number) { return number }
+  }
+
+  none
+}
+
 // Adds, changes or moves a pan. Returns false if another pan is in the way.
 pub fn Layout.put_pan(edit self, number: PanNumber, pan: Pan) -> ignorable Bool {
   claim result == every other, it in old @pans { other == number or it.spot != pan.spot }

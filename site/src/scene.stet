@@ -1,10 +1,11 @@
 // The picture of the attic.
+import ./attic { Fall, drip_from, fall_from }
 import ./geometry { scene_height, scene_width }
 import ./pan_picture { PanPicture }
 import ./place_buttons { PlaceButtons }
 import ./playback
 import ./studio
-import ./water_picture { FallPicture, HolePicture, Puddle }
+import ./water_picture { FallPicture, HolePicture, Puddle, Route }
 
 pub view Scene() {
   <div
@@ -16,6 +17,7 @@ pub view Scene() {
     <div class="room"></div>
     <svg viewBox="0 0 {scene_width} {scene_height}" aria-hidden="true">
       <Puddle drops={studio.attic.on_floor}/>
+      if selected_water() is some(fall) { <Route fall={fall} layout={studio.layout}/> }
       for column, hole in studio.layout.holes key column {
         <HolePicture column={column} hole={hole}/>
       }
@@ -26,4 +28,15 @@ pub view Scene() {
     </svg>
     <PlaceButtons/>
   </div>
+}
+
+// The water that the selected hole or pan would let fall.
+fn selected_water() -> Fall? {
+  match try studio.selected {
+    :hole(column) => drip_from(column)
+    :pan(number) => {
+      pan = try studio.layout.pans.get(number)
+      fall_from(pan, pan.spill_column(), pan.limit())
+    }
+  }
 }

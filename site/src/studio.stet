@@ -1,6 +1,6 @@
 // The piece that's being played, and the water in its attic.
 import ./attic { Attic, Report }
-import ./layout { Layout }
+import ./layout { Column, Hole, Layout, Pan, PanNumber }
 import ./places { Item, Place, add_item, item_at, move_item, remove_item }
 import ./piece { Preset, Tempo }
 import ./pitch { Tuning }
@@ -43,6 +43,18 @@ pub fn remove(item: Item) {
   remove_item(edit changed, item)
   arrange(changed)
   if @selected == item { @selected = none }
+}
+
+pub fn set_hole(column: Column, hole: Hole) {
+  var changed = copy @layout
+  changed.holes[column] = hole
+  arrange(changed)
+}
+
+pub fn set_pan(number: PanNumber, pan: Pan) {
+  var changed = copy @layout
+  changed.put_pan(number, pan)
+  arrange(changed)
 }
 
 fn arrange(changed: Layout) { @attic.rearrange(changed) }

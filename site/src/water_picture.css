@@ -2,6 +2,15 @@
 .bead, .drop { fill: #a5defc; }
 .hole text { fill: #dbe6fa; font-size: 14px; text-anchor: middle; }
 
+.route {
+  fill: none;
+  stroke: var(--water);
+  stroke-width: 2.5;
+  stroke-dasharray: 0 8;
+  stroke-linecap: round;
+  opacity: 0.7;
+}
+
 .puddle {
   fill: var(--water);
   fill-opacity: 0.3;

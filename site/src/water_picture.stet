@@ -1,7 +1,7 @@
 // The water outside the pans: at the holes, in the air and on the floor.
-import ./attic { Fall }
+import ./attic { Fall, floor_level }
 import ./geometry { column_x, floor_y, level_y, roof_y, scene_width }
-import ./layout { Column, Hole }
+import ./layout { Column, Hole, Layout }
 
 // A larger splash than this is still drawn with this many drops.
 const most_drawn = 48
@@ -41,6 +41,16 @@ pub view FallPicture(fall: Fall) {
       </g>
     </g>
   </g>
+}
+
+// A dotted line along the way that this water would take.
+pub view Route(fall: Fall, layout: Layout) {
+  (from_x, from_y) = starting_point(fall)
+  (x, y) = (column_x(fall.column), arrival_y(level_y(fall.level)))
+  catcher = layout.first_pan_in(fall.column, fall.level)
+  end = if catcher is some(number) { layout.pans[number].spot.shelf } else { floor_level }
+
+  <path class="route" d="M{from_x} {from_y}Q{x} {from_y} {x} {y}V{arrival_y(level_y(end))}"/>
 }
 
 fn arrival_y(surface_y: F64) -> F64 {

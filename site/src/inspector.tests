@@ -1,0 +1,50 @@
+import test_tabs { css, open_tab }
+
+with test_tabs
+
+test "a hole drips on the beats that its settings show" {
+  tab = open_tab("/")
+  tab.click("Poke a hole over column 1")
+  expect tab.texts(css(".summary")) == ["Its drips land on the floor."]
+  tab.type("Drips every", "7")
+  tab.type("Starting on", "6")
+  expect tab.attribute(css(".pattern span:nth-child(13)"), "class") == "drip"
+  expect tab.count(css(".pattern .drip")) == 2
+
+  // A shorter gap pulls the start back to beat 3, and that drip takes five beats to the floor.
+  tab.type("Drips every", "3")
+  expect tab.value("Starting on") == "3"
+  for _ in 0..7 { tab.click("Play one beat") }
+  expect tab.texts(css(".tally dd"))[3] == "0"
+  tab.click("Play one beat")
+  expect tab.texts(css(".tally dd"))[3] == "1"
+
+  tab.click("Patch it")
+  expect tab.is_visible("Poke a hole over column 1") and tab.is_visible("It's a wet evening")
+}
+
+test "a hole over two pans names the upper one, and its route ends there" {
+  tab = open_tab("/")
+  tab.click("Hole over column 6")
+  expect tab.texts(css(".summary")) == ["Its drips land in pan 3."]
+  expect tab.attribute(css(".route"), "d") == "M600 94Q600 94 600 196V276"
+}
+
+test "a pan's settings change its notes, its limit and where it spills" {
+  tab = open_tab("/")
+  for _ in 0..3 { tab.click("Play one beat") }
+  tab.click("Pan 2 on shelf 1, column 4")
+  expect tab.texts(css(".summary"))
+    == ["Sinks from D6 to F♯5, then spills in pan 5. It has 1 drop in it."]
+  expect tab.attribute(css(".route"), "d") == "M400 196Q300 196 300 276V356"
+
+  tab.click("Iron")
+  tab.type("Size", "64")
+  tab.type("Tipping point", "10")
+  tab.click("Down")
+  expect tab.is_visible("10% full, at 7 drops")
+  expect tab.texts(css(".summary")) == ["Stays on E3, then spills in pan 7. It has 1 drop in it."]
+
+  tab.click("Take it away")
+  expect tab.is_visible("Put a pan on shelf 1, column 4")
+}
