@@ -4,6 +4,7 @@ import ./scene { Scene }
 import ./sound_panel { SoundPanel }
 import ./speaker { Speaker, WebSpeaker }
 import ./tally { Tally }
+import ./timeline { Timeline }
 import ./toolbar { Transport }
 
 with Speaker = WebSpeaker {}
@@ -16,6 +17,7 @@ view Page() {
     </header>
     <div class="stage">
       <Scene/>
+      <Timeline/>
     </div>
     <div class="controls">
       <Inspector/>

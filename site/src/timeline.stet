@@ -1,0 +1,97 @@
+// The coming beats, with a lane for each pan that shows its water rising and each spill.
+import ./forecast { Forecast }
+import ./layout { Pan, PanNumber }
+import ./studio
+import ./suggestion { horizon }
+
+const spans = [64, 128, 256, horizon]
+const marks_on_ruler = 8
+const lane_height = 20
+const spill_y = 5
+
+// How many beats are in view.
+var span = 128
+
+// The view turns over a quarter at a time, so that spills hold still while the playhead moves.
+live first_beat = studio.attic.beat - studio.attic.beat % (@span / 4)
+live last_beat = @first_beat + @span
+live coming = Forecast(studio.attic, horizon)
+
+pub view Timeline() {
+  <section class="panel timeline" aria-label="Coming spills">
+    <header>
+      <h2>"Coming spills"</h2>
+      <p>"Each dot is a spill."</p>
+      <select aria-label="Beats in view" value={edit @span}>
+        for choice in spans { <option value="{choice}">"{choice} beats"</option> }
+      </select>
+    </header>
+    if studio.layout.pans.size == 0 {
+      <p class="nothing">
+        "Nothing will spill yet. Poke a hole in the roof, and put a pan under it."
+      </p>
+    } else {
+      <Ruler/>
+      for number in studio.layout.pans.keys().sorted() {
+        pan = studio.layout.pans.get(number) else continue
+        <Lane number={number} pan={pan}/>
+      }
+    }
+  </section>
+}
+
+view Ruler() {
+  <div class="ruler" aria-hidden="true">
+    <span>"Beat"</span>
+    <div class="marks">
+      for mark in 0..marks_on_ruler { <span>{@first_beat + mark * @span / marks_on_ruler}</span> }
+    </div>
+    <span class="next">"Next"</span>
+  </div>
+}
+
+// The drawing's x is the beat's own number.
+view Lane(number: PanNumber, pan: Pan) {
+  live spill_beats = @coming.spills_of(number).map(spill => spill.beat)
+  live is_selected = studio.selected == :pan(number)
+
+  <div class="lane {pan.metal.name}" class.selected={@is_selected} data-lane={number}>
+    <button class="plain" aria-label="Select pan {number}" on.click={studio.select(:pan(number))}>
+      <span class="tag">{number}</span>
+      <span class="metal">{pan.metal.label}</span>
+    </button>
+    <svg
+      viewBox="{@first_beat} 0 {@span} {lane_height}"
+      preserveAspectRatio="none"
+      aria-hidden="true"
+    >
+      <path class="level" d={water_outline(number, pan)}/>
+      <path class="playhead" d={uprights([studio.attic.beat], 0, lane_height)}/>
+      <path class="spills" d={uprights(@spill_beats, spill_y, spill_y)}/>
+    </svg>
+    <span class="next">
+      if @spill_beats.first() is some(beat) { "beat {beat}" } else { "not soon" }
+    </span>
+  </div>
+}
+
+// A line for each beat that's in view. One with no length is drawn as a dot.
+fn uprights(beats: [Int], top: Int, bottom: Int) -> Text {
+  in_view = beats.filter(beat => @first_beat <= beat <= @last_beat)
+  in_view.map(beat => "M{beat} {top}V{bottom}").join("")
+}
+
+// The water climbs in steps toward the dots, which are at the tipping point.
+fn water_outline(number: PanNumber, pan: Pan) -> Text {
+  levels = @coming.water.get(number) else return ""
+  now = studio.attic.beat
+  var outline = "M{now} {lane_height}", previous = 0
+  for ahead, drops in levels[..@last_beat - now] {
+    if drops == previous { continue }
+    height = F64(lane_height - spill_y) * F64(min(drops, pan.limit())) / F64(pan.limit())
+    outline.add("H{now + ahead}V{(F64(lane_height) - height).to_fixed(1)}")
+    previous = drops
+  }
+
+  outline + "H{@last_beat}V{lane_height}"
+}

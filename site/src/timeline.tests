@@ -1,0 +1,37 @@
+import test_tabs { css, open_tab, wait }
+
+with test_tabs
+
+test "the timeline shows when each pan will spill" {
+  tab = open_tab("/")
+
+  // Pans 1 to 4 need 12, 6, 16 and 7 drips. Pan 5 needs 24 drops, which two spills from pan 2 and
+  // one from pan 1 bring. Pan 6 needs 33, from two of pan 3's and one of pan 4's.
+  expect tab.texts(css(".lane .next"))[..6]
+    == ["beat 46", "beat 18", "beat 34", "beat 52", "beat 48", "beat 67"]
+  tab.type("Beats in view", "64 beats")
+  expect tab.attribute(css("[data-lane='2'] .spills"), "d") == "M18 5V5M36 5V5M54 5V5"
+  level = tab.attribute(css("[data-lane='2'] .level"), "d") else ""
+  expect level.starts_with("M0 20H3V17.5H6V15.0H9V12.5H12V10.0H15V7.5H18V20.0H21V17.5")
+}
+
+test "the timeline turns over as the beats pass, and a pan tips when it said" {
+  tab = open_tab("/")
+  tab.type("Tempo", "60")
+  tab.click("Let it rain")
+  wait(32.5s)
+  expect tab.count(css("[data-pan='3'] .tipping")) == 0
+  wait(1s)
+  expect tab.count(css("[data-pan='3'] .tipping")) == 1
+  expect tab.texts(css("[data-lane='3'] .next")) == ["beat 66"]
+  expect tab.attribute(css("[data-lane='3'] svg"), "viewBox") == "32 0 128 20"
+  expect tab.attribute(css("[data-lane='3'] .playhead"), "d") == "M34 0V20"
+  expect tab.texts(css(".marks span")) == ["32", "48", "64", "80", "96", "112", "128", "144"]
+}
+
+test "patching a hole takes its spills off the timeline" {
+  tab = open_tab("/")
+  tab.press_in("Hole over column 4", "delete")
+  expect tab.texts(css("[data-lane='2'] .next")) == ["not soon"]
+  expect tab.texts(css("[data-lane='5'] .next")) == ["beat 96"]
+}
