@@ -7,6 +7,10 @@
   --font-heading: "Iowan Old Style", "Palatino Linotype", Palatino, Georgia, serif;
   --radius: 8px;
   --background: #10141f;
+  --card: #121725;
+  --popover: #1d2436;
+  --muted: #252d42;
+  --accent: #252d42;
   --panel: #181e2d;
   --line: #2a3247;
   --water: #6cc4f0;

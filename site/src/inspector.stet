@@ -1,5 +1,6 @@
 // The settings of the selected hole or pan.
 import icons { Icon }
+import ./aim { Aim }
 import ./layout {
   Column, Hole, Metal, Pan, PanNumber, Pour, largest_size, longest_gap, smallest_size,
 }
@@ -115,6 +116,7 @@ view PanSettings(number: PanNumber, pan: Pan) {
       }
     </div>
   </div>
+  <Aim number={number} pan={pan}/>
 }
 
 fn summary_of(number: PanNumber, pan: Pan) -> Text {

@@ -20,7 +20,7 @@ select { width: auto; margin-left: auto; }
 
 .lane { border-radius: 4px; }
 .selected { background: #ffd08a14; box-shadow: -0.35rem 0 #ffd08a14, 0.35rem 0 #ffd08a14; }
-.lane button { display: flex; gap: 0.4rem; align-items: center; height: 100%; min-height: 0; padding: 0; }
+.lane button { display: flex; gap: 0.4rem; justify-content: start; height: 100%; min-height: 0; padding: 0; }
 
 .tag {
   width: 1.1rem;
@@ -33,7 +33,21 @@ select { width: auto; margin-left: auto; }
   text-align: center;
 }
 
+.track { position: relative; cursor: pointer; }
+
+.pointer {
+  position: absolute;
+  bottom: 0;
+  padding: 0 0.3rem 1.5rem;
+  border-left: 1px solid var(--lamp);
+  background: linear-gradient(var(--lamp) calc(100% - 1.5rem), transparent 0);
+  color: var(--background);
+  font-weight: 700;
+  pointer-events: none;
+}
+
 svg {
+  display: block;
   width: 100%;
   height: 1.5rem;
   overflow: visible;
@@ -43,6 +57,8 @@ svg {
 
 path { vector-effect: non-scaling-stroke; }
 .level { fill: var(--water); opacity: 0.3; }
+.reachable { stroke: var(--lamp); stroke-width: 1.5; opacity: 0.8; }
+.wanted { stroke: var(--lamp); stroke-width: 1.5; stroke-dasharray: 3; }
 .playhead { stroke: white; stroke-width: 1.5; }
 .spills { stroke: var(--metal); stroke-width: 9; stroke-linecap: round; }
 

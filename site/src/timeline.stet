@@ -1,13 +1,18 @@
 // The coming beats, with a lane for each pan that shows its water rising and each spill.
+import ./aim
 import ./forecast { Forecast }
 import ./layout { Pan, PanNumber }
 import ./studio
-import ./suggestion { horizon }
+import ./suggestion { horizon, reachable_beats }
 
 const spans = [64, 128, 256, horizon]
 const marks_on_ruler = 8
 const lane_height = 20
 const spill_y = 5
+const notch_y = 15
+
+// A click this near to a beat that some size can reach is taken to mean that beat.
+const snap_pixels = 12.0
 
 // How many beats are in view.
 var span = 128
@@ -21,7 +26,7 @@ pub view Timeline() {
   <section class="panel timeline" aria-label="Coming spills">
     <header>
       <h2>"Coming spills"</h2>
-      <p>"Each dot is a spill."</p>
+      <p>"Each dot is a spill. Click a lane where you'd like one."</p>
       <select aria-label="Beats in view" value={edit @span}>
         for choice in spans { <option value="{choice}">"{choice} beats"</option> }
       </select>
@@ -50,7 +55,6 @@ view Ruler() {
   </div>
 }
 
-// The drawing's x is the beat's own number.
 view Lane(number: PanNumber, pan: Pan) {
   live spill_beats = @coming.spills_of(number).map(spill => spill.beat)
   live is_selected = studio.selected == :pan(number)
@@ -60,19 +64,56 @@ view Lane(number: PanNumber, pan: Pan) {
       <span class="tag">{number}</span>
       <span class="metal">{pan.metal.label}</span>
     </button>
+    <Track number={number} pan={pan} spill_beats={@spill_beats} is_selected={@is_selected}/>
+    <span class="next">
+      if @spill_beats.first() is some(beat) { "beat {beat}" } else { "not soon" }
+    </span>
+  </div>
+}
+
+// The drawing's x is the beat's own number.
+view Track(number: PanNumber, pan: Pan, spill_beats: [Int], is_selected: Bool) {
+  var pointed_at: Int? = none
+  live reachable = reachable_beats(studio.attic, number, @last_beat - studio.attic.beat)
+
+  <div
+    class="track"
+    on.pointermove={@pointed_at = beat_under(event, @reachable)}
+    on.pointerleave={@pointed_at = none}
+    on.click={
+      aim.aim_at(number, beat_under(event, @reachable))
+      Window.scroll_into_view("aim")
+    }
+  >
     <svg
       viewBox="{@first_beat} 0 {@span} {lane_height}"
       preserveAspectRatio="none"
       aria-hidden="true"
     >
       <path class="level" d={water_outline(number, pan)}/>
+      if is_selected or @pointed_at is not none {
+        <path class="reachable" d={uprights(@reachable, notch_y, lane_height)}/>
+      }
+      if aim.wanted_beat is some(beat) {
+        <path class="wanted" d={uprights([beat], 0, lane_height)}/>
+      }
       <path class="playhead" d={uprights([studio.attic.beat], 0, lane_height)}/>
-      <path class="spills" d={uprights(@spill_beats, spill_y, spill_y)}/>
+      <path class="spills" d={uprights(spill_beats, spill_y, spill_y)}/>
     </svg>
-    <span class="next">
-      if @spill_beats.first() is some(beat) { "beat {beat}" } else { "not soon" }
-    </span>
+    if @pointed_at is some(beat) {
+      <span class="pointer" style.left="{100.0 * F64(beat - @first_beat) / F64(@span)}%">
+        {beat}
+      </span>
+    }
   </div>
+}
+
+fn beat_under(event: PointerEvent, reachable: [Int]) -> Int {
+  beats_per_pixel = F64(@span) / event.width
+  exact = F64(@first_beat) + event.x * beats_per_pixel
+  rounded = exact.round().to_int_clamped(@first_beat, @last_beat)
+  nearest = reachable.min_by(beat => (beat - rounded).abs()) else return rounded
+  if (F64(nearest) - exact).abs() <= snap_pixels * beats_per_pixel { nearest } else { rounded }
 }
 
 // A line for each beat that's in view. One with no length is drawn as a dot.

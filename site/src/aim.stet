@@ -1,0 +1,74 @@
+// Asks which beat a pan should tip on, and offers a size that does it.
+import ./layout { Pan, PanNumber }
+import ./studio
+import ./suggestion { horizon, reachable_beats, suggest_size }
+
+// The beat stays when another pan is selected, so that several can be aimed at it.
+var typed = ""
+pub live wanted_beat = @typed.trim().to_int()
+
+pub fn aim_at(number: PanNumber, beat: Int) {
+  studio.select(:pan(number))
+  @typed = "{beat}"
+}
+
+pub view Aim(number: PanNumber, pan: Pan) {
+  <div class="aim" id="aim" tabindex="-1">
+    <label>
+      "Tip it on beat" <input inputmode="numeric" autocomplete="off" value={edit @typed}/>
+    </label>
+    <div class="advice" role="status">
+      match @wanted_beat {
+        none if @typed.is_blank() => <p>
+          "Type a beat, or click one on the timeline, to find a size that tips then."
+        </p>
+        some(beat) if beat > studio.attic.beat + horizon => <p>
+          "That's too far off. Choose one of the next {horizon} beats."
+        </p>
+        some(beat) if beat > studio.attic.beat => <Suggestion
+          number={number}
+          pan={pan}
+          beat={beat}
+        />
+        some(beat) if beat >= 1 => <p>
+          "Beat {beat} has been played. Choose a later one, or start over."
+        </p>
+        else => <p>"A beat is a whole number, from 1 up."</p>
+      }
+    </div>
+  </div>
+}
+
+// It's worked out afresh on every beat, since the pan goes on filling while the listener decides.
+view Suggestion(number: PanNumber, pan: Pan, beat: Int) {
+  live suggested = suggest_size(studio.attic, number, beat)
+
+  fn accept() {
+    if @suggested is some(size) { studio.set_pan(number, Pan { ..pan, size }) }
+  }
+
+  match @suggested {
+    some(size) if size == pan.size => <p class="success">
+      "At this size, it will tip on beat {beat}."
+    </p>
+    some(size) => {
+      <p class="found">"At size {size}, it would tip on beat {beat}."</p>
+      <button class="primary small" on.click={accept()}>"Use size {size}"</button>
+    }
+    none => <NoSize number={number} beat={beat}/>
+  }
+}
+
+view NoSize(number: PanNumber, beat: Int) {
+  live reachable = reachable_beats(studio.attic, number, horizon)
+  live nearest = [
+    @reachable.last_where(it => it < beat),
+    @reachable.first_where(it => it > beat),
+  ].filter_map(it => it)
+
+  <p class="found">"Found no size that tips on beat {beat}."</p>
+  if @reachable.is_empty() { <p>"Too little water reaches this pan."</p> }
+  for other in @nearest {
+    <button class="small" on.click={aim_at(number, other)}>"Try beat {other}"</button>
+  }
+}

@@ -1,0 +1,78 @@
+import test_tabs { css, open_tab, wait }
+
+with test_tabs
+
+// Drips reach pan 2 on every third beat, and it tips when it's three quarters full.
+const second_pan = "Select pan 2"
+
+test "a suggested size tips the pan on the chosen beat" {
+  tab = open_tab("/")
+  tab.click(second_pan)
+  tab.type("Tip it on beat", "30")
+  expect tab.texts(css(".advice p")) == ["At size 13, it would tip on beat 30."]
+  tab.click("Use size 13")
+  expect tab.value("Size") == "13"
+  expect tab.texts(css(".advice p")) == ["At this size, it will tip on beat 30."]
+
+  tab.type("Tempo", "60")
+  tab.click("Let it rain")
+  wait(28.5s)
+  expect tab.count(css("[data-pan='2'] .tipping")) == 0
+  wait(1s)
+  expect tab.is_visible("Beat 30") and tab.count(css("[data-pan='2'] .tipping")) == 1
+  expect tab.is_visible("Beat 30 has been played. Choose a later one, or start over.")
+}
+
+test "a suggestion keeps up with a pan that tips while the listener waits" {
+  tab = open_tab("/")
+  tab.click(second_pan)
+  tab.type("Tip it on beat", "30")
+  tab.type("Tempo", "60")
+  tab.click("Let it rain")
+  wait(19.5s)
+
+  // It emptied on beat 18, so only four more drips will have come.
+  tab.click("Use size 5")
+  expect tab.texts(css("[data-lane='2'] .next")) == ["beat 30"]
+}
+
+test "the page says when it found no size, and offers beats that work" {
+  tab = open_tab("/")
+  tab.click(second_pan)
+  tab.type("Tip it on beat", "31")
+  expect tab.texts(css(".advice p")) == ["Found no size that tips on beat 31."]
+  expect tab.texts(css(".advice button")) == ["Try beat 30", "Try beat 33"]
+  tab.click("Try beat 33")
+  expect tab.texts(css(".advice button")) == ["Use size 14"]
+
+  tab.press_in("Hole over column 4", "delete")
+  expect tab.is_visible("Too little water reaches this pan.")
+  expect tab.count(css(".advice button")) == 0
+}
+
+test "a beat that makes no sense gets an explanation" {
+  tab = open_tab("/")
+  tab.click(second_pan)
+  for nonsense in ["soon", "2.5", "0", "-3"] {
+    tab.type("Tip it on beat", nonsense)
+    expect tab.texts(css(".advice p")) == ["A beat is a whole number, from 1 up."]
+  }
+
+  for distant in ["513", "9223372036854775807"] {
+    tab.type("Tip it on beat", distant)
+    expect tab.texts(css(".advice p")) == ["That's too far off. Choose one of the next 512 beats."]
+  }
+}
+
+test "a click on the timeline aims that lane's pan, at a beat close by that works" {
+  tab = open_tab("/")
+  lane = css("[data-lane='2'] svg")
+
+  // The middle is beat 64, and the nearest drip lands on beat 63.
+  tab.click(lane)
+  expect tab.is_visible("Pan 2") and tab.value("Tip it on beat") == "63"
+  expect tab.attribute(css("[data-lane='2'] .wanted"), "d") == "M63 0V20"
+  expect (tab.attribute(css("[data-lane='2'] .reachable"), "d") else "").starts_with(
+    "M9 15V20M12 15V20"
+  )
+}
