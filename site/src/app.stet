@@ -5,7 +5,7 @@ import ./sound_panel { SoundPanel }
 import ./speaker { Speaker, WebSpeaker }
 import ./tally { Tally }
 import ./timeline { Timeline }
-import ./toolbar { Transport }
+import ./toolbar { PieceTools, Transport }
 
 with Speaker = WebSpeaker {}
 
@@ -14,6 +14,7 @@ view Page() {
     <header>
       <h1>"Pans Under a Leaky Roof"</h1>
       <Transport/>
+      <PieceTools/>
     </header>
     <div class="stage">
       <Scene/>

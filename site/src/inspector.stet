@@ -54,7 +54,7 @@ view HoleSettings(column: Column, hole: Hole) {
     low={1}
     high={longest_gap}
     amount={hole.gap}
-    on.slide={studio.set_hole(column, hole.with_gap(value))}
+    on.slide={studio.set_hole(column, hole.with_gap(value), :gap(column))}
   />
   if hole.gap > 1 {
     <Slider
@@ -63,7 +63,7 @@ view HoleSettings(column: Column, hole: Hole) {
       low={1}
       high={hole.gap}
       amount={hole.delay + 1}
-      on.slide={studio.set_hole(column, Hole { ..hole, delay: value - 1 })}
+      on.slide={studio.set_hole(column, Hole { ..hole, delay: value - 1 }, :delay(column))}
     />
   }
   <div class="pattern" aria-hidden="true">
@@ -73,10 +73,10 @@ view HoleSettings(column: Column, hole: Hole) {
 
 view PanSettings(number: PanNumber, pan: Pan) {
   // The pan is sounded whenever a change gives it another voice or note.
-  fn change(changed: Pan) {
+  fn change(changed: Pan, knob: studio.Knob? = none) {
     water = studio.attic.water_in(number)
     is_new_note = studio.tuning.note_of(changed, water) != studio.tuning.note_of(pan, water)
-    studio.set_pan(number, changed)
+    studio.set_pan(number, changed, knob: knob)
     if is_new_note or changed.metal != pan.metal { playback.tap(number) }
   }
 
@@ -96,7 +96,7 @@ view PanSettings(number: PanNumber, pan: Pan) {
     low={smallest_size}
     high={largest_size}
     amount={pan.size}
-    on.slide={change(Pan { ..pan, size: value })}
+    on.slide={change(Pan { ..pan, size: value }, knob: :size(number))}
   />
   <Slider
     label="Tipping point"
@@ -104,7 +104,7 @@ view PanSettings(number: PanNumber, pan: Pan) {
     low={10}
     high={100}
     amount={pan.tipping_point}
-    on.slide={change(Pan { ..pan, tipping_point: value })}
+    on.slide={change(Pan { ..pan, tipping_point: value }, knob: :tipping_point(number))}
   />
   <div class="pour">
     "Pours"

@@ -1,7 +1,6 @@
 // A pan, cut away to show its water. It's drawn around the middle of its base.
 import ./geometry { column_x, level_y, pan_height, pan_radius }
 import ./layout { Pan, PanNumber }
-import ./playback
 import ./studio
 
 const wall = 3.5
@@ -11,7 +10,7 @@ const flare = 0.18
 
 pub view PanPicture(number: PanNumber, pan: Pan) {
   live water = studio.attic.water_in(number)
-  live tipped_on = playback.tipped_on.get(number) else 0
+  live tipped_on = studio.tipped_on.get(number) else 0
 
   <g
     class="pan {pan.metal.name}"
@@ -21,7 +20,7 @@ pub view PanPicture(number: PanNumber, pan: Pan) {
     <g key={@tipped_on} class="pours-{pan.pour.name}" class.tipping={@tipped_on > 0}>
       <Vessel pan={pan} water={@water}/>
     </g>
-    if playback.struck_on.get(number) is some(beat) {
+    if studio.struck_on.get(number) is some(beat) {
       <g key={beat} transform="translate(0 {-pan_height(pan.size)})">
         <ellipse class="ring" rx={pan_radius(pan.size)} ry="6"/>
         <path class="spray" d="M-7 -5l-5 -7M0 -7v-9M7 -5l5 -7"/>

@@ -31,6 +31,13 @@ pub fn item_at(layout: Layout, place: Place) -> Item? {
   }
 }
 
+pub fn has_item(layout: Layout, item: Item) -> Bool {
+  match item {
+    :hole(column) => layout.holes.has(column)
+    :pan(number) => layout.pans.has(number)
+  }
+}
+
 // Pokes a hole or sets out a pan. Returns none if the place is taken.
 pub fn add_item(edit layout: Layout, place: Place) -> Item? {
   if item_at(layout, place) is not none { return none }

@@ -10,10 +10,6 @@ pub var is_playing = false
 pub var volume = 80
 pub var rain = 50
 
-// The latest beat on which each pan was struck, and tipped. A new one starts its animation again.
-pub var struck_on = Map<PanNumber, Int>()
-pub var tipped_on = Map<PanNumber, Int>()
-
 pub live beat_length = 1m / studio.tempo
 
 pub fn set_volume(percent: Int) { @volume = percent }
@@ -23,12 +19,6 @@ pub fn toggle() { @is_playing = not @is_playing }
 pub fn step() {
   @is_playing = false
   play_beat()
-}
-
-pub fn start_over() {
-  studio.dry_out()
-  @struck_on = Map()
-  @tipped_on = Map()
 }
 
 // Lets the listener hear a pan's note. While the rain plays, only water sounds the pans.
@@ -63,6 +53,4 @@ task keep_time {
 fn play_beat() {
   report = studio.advance()
   Speaker.play_beat(sounds_of(report, studio.attic, studio.tuning), 60.0 / F64(studio.tempo))
-  for strike in report.strikes { @struck_on[strike.pan] = studio.attic.beat }
-  for spill in report.spills { @tipped_on[spill.pan] = studio.attic.beat }
 }

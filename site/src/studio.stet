@@ -1,60 +1,118 @@
-// The piece that's being played, and the water in its attic.
+// The piece that's being played, the water in its attic, and every way of changing them.
+import extra/undo
 import ./attic { Attic, Report }
-import ./layout { Column, Hole, Layout, Pan, PanNumber }
-import ./places { Item, Place, add_item, item_at, move_item, remove_item }
-import ./piece { Preset, Tempo }
+import ./layout { Column, Hole, PanNumber, Pan }
+import ./piece { Piece, Preset, Tempo }
 import ./pitch { Tuning }
+import ./places { Item, Place, add_item, has_item, item_at, move_item, remove_item }
+
+// A setting that has a slider. A run of changes to the same one is undone as one step.
+pub type Knob = tempo | gap(Column) | delay(Column) | size(PanNumber) | tipping_point(PanNumber)
 
 const first_piece = Preset.shower.piece()
 
 pub var attic = Attic(first_piece.layout)
 pub var tempo = first_piece.tempo
 pub var tuning = first_piece.tuning
-pub var selected: Item? = none
+
+// The latest beat on which each pan was struck, and tipped. A new one starts its animation again.
+pub var struck_on = Map<PanNumber, Int>()
+pub var tipped_on = Map<PanNumber, Int>()
+
+pub var history = undo.History<Piece>.new()
+var last_knob: Knob? = none
+var last_selected: Item? = none
 
 pub live layout = @attic.layout
+pub live piece = Piece { layout: @layout, tempo: @tempo, tuning: @tuning }
 
-pub fn set_tempo(tempo: Tempo) { @tempo = tempo }
-pub fn set_tuning(tuning: Tuning) { @tuning = tuning }
+pub live selected: Item? = if @last_selected is some(item) and has_item(@layout, item) {
+  item
+} else {
+  none
+}
 
-pub fn advance() -> Report { @attic.advance() }
+pub fn advance() -> Report {
+  report = @attic.advance()
+  for strike in report.strikes { @struck_on[strike.pan] = @attic.beat }
+  for spill in report.spills { @tipped_on[spill.pan] = @attic.beat }
+  report
+}
 
-pub fn dry_out() { @attic = Attic(@layout) }
+pub fn start_over() {
+  @attic = Attic(@layout)
+  @struck_on = Map()
+  @tipped_on = Map()
+}
 
-pub fn select(item: Item?) { @selected = item }
+pub fn open(other: Piece) {
+  change_to(other)
+  start_over()
+  select(none)
+}
+
+pub fn select(item: Item?) { @last_selected = item }
 
 // Selects what's at this place, after adding a hole or a pan if it's empty.
 pub fn choose(place: Place) {
-  var changed = copy @layout
-  @selected = item_at(changed, place) else add_item(edit changed, place)
-  arrange(changed)
+  var changed = copy @piece
+  select(item_at(@layout, place) else add_item(edit changed.layout, place))
+  change_to(changed)
 }
 
 pub fn move(from: Place, to: Place) -> ignorable Bool {
-  var changed = copy @layout
-  moved = move_item(edit changed, from, to) else return false
-  arrange(changed)
-  @selected = moved
+  var changed = copy @piece
+  moved = move_item(edit changed.layout, from, to) else return false
+  change_to(changed)
+  select(moved)
   true
 }
 
 pub fn remove(item: Item) {
-  var changed = copy @layout
-  remove_item(edit changed, item)
-  arrange(changed)
-  if @selected == item { @selected = none }
+  var changed = copy @piece
+  remove_item(edit changed.layout, item)
+  change_to(changed)
 }
 
-pub fn set_hole(column: Column, hole: Hole) {
-  var changed = copy @layout
-  changed.holes[column] = hole
-  arrange(changed)
+pub fn set_hole(column: Column, hole: Hole, knob: Knob) {
+  var changed = copy @piece
+  changed.layout.holes[column] = hole
+  change_to(changed, knob: knob)
 }
 
-pub fn set_pan(number: PanNumber, pan: Pan) {
-  var changed = copy @layout
-  changed.put_pan(number, pan)
-  arrange(changed)
+pub fn set_pan(number: PanNumber, pan: Pan, knob: Knob? = none) {
+  var changed = copy @piece
+  changed.layout.put_pan(number, pan)
+  change_to(changed, knob: knob)
 }
 
-fn arrange(changed: Layout) { @attic.rearrange(changed) }
+pub fn set_tempo(tempo: Tempo) { change_to(Piece { ..@piece, tempo }, knob: :tempo) }
+pub fn set_tuning(tuning: Tuning) { change_to(Piece { ..@piece, tuning }) }
+
+pub fn undo_change() {
+  var earlier = copy @piece
+  if @history.undo(edit earlier) { put_in_place(earlier) }
+}
+
+pub fn redo_change() {
+  var later = copy @piece
+  if @history.redo(edit later) { put_in_place(later) }
+}
+
+fn change_to(changed: Piece, knob: Knob? = none) {
+  if changed == @piece { return }
+  if knob is none or knob != @last_knob { @history.record(@piece) }
+  put_in_place(changed)
+  @last_knob = knob
+}
+
+fn put_in_place(other: Piece) {
+  @attic.rearrange(other.layout)
+  @tempo = other.tempo
+  @tuning = other.tuning
+  @last_knob = none
+
+  // A new pan mustn't act out the last spill of an old one that had its number.
+  @struck_on.retain((number, _) => other.layout.pans.has(number))
+  @tipped_on.retain((number, _) => other.layout.pans.has(number))
+}

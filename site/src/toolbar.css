@@ -6,3 +6,5 @@
   color: var(--muted-foreground);
   font-variant-numeric: tabular-nums;
 }
+
+.tools { margin-left: auto; }

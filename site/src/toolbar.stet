@@ -1,4 +1,6 @@
 import icons { Icon }
+import widgets/menus
+import ./piece { Preset }
 import ./playback
 import ./studio
 
@@ -25,10 +27,42 @@ pub view Transport() {
       class="ghost icon"
       aria-label="Start over"
       data-tip="Start over with dry pans"
-      on.click={playback.start_over()}
+      on.click={studio.start_over()}
     >
       <Icon name={icons.rotate_ccw}/>
     </button>
     <span class="beat">"Beat {studio.attic.beat}"</span>
+  </div>
+}
+
+pub view PieceTools() {
+  <div class="row tools">
+    <menus.Menu class="ghost">
+      view label() {
+        <Icon name={icons.house}/>
+        "Attics"
+      }
+      for preset in Preset.all {
+        <menus.MenuItem on.click={studio.open(preset.piece())}>{preset.label}</menus.MenuItem>
+      }
+    </menus.Menu>
+    <button
+      class="ghost icon"
+      aria-label="Undo"
+      data-tip="Undo"
+      disabled={not studio.history.can_undo()}
+      on.click={studio.undo_change()}
+    >
+      <Icon name={icons.undo_2}/>
+    </button>
+    <button
+      class="ghost icon"
+      aria-label="Redo"
+      data-tip="Redo"
+      disabled={not studio.history.can_redo()}
+      on.click={studio.redo_change()}
+    >
+      <Icon name={icons.redo_2}/>
+    </button>
   </div>
 }
