@@ -1,3 +1,4 @@
+import widgets/toasts
 import widgets/tooltips
 import ./inspector { Inspector }
 import ./scene { Scene }
@@ -25,6 +26,7 @@ view Page() {
       <Tally/>
       <SoundPanel/>
     </div>
+    <toasts.ToastList/>
     <tooltips.Tooltips/>
   </main>
 }

@@ -51,6 +51,12 @@ pub fn open(other: Piece) {
   select(none)
 }
 
+// Takes up a piece that was saved, which isn't a change to undo.
+pub fn restore(saved: Piece) {
+  put_in_place(saved)
+  @history.clear()
+}
+
 pub fn select(item: Item?) { @last_selected = item }
 
 // Selects what's at this place, after adding a hole or a pan if it's empty.

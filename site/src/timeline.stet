@@ -71,13 +71,14 @@ view Lane(number: PanNumber, pan: Pan) {
   </div>
 }
 
-// The drawing's x is the beat's own number.
+// The drawing's x is the beat's own number. With the keys, a beat is typed in the pan's settings.
 view Track(number: PanNumber, pan: Pan, spill_beats: [Int], is_selected: Bool) {
   var pointed_at: Int? = none
   live reachable = reachable_beats(studio.attic, number, @last_beat - studio.attic.beat)
 
   <div
     class="track"
+    role="presentation"
     on.pointermove={@pointed_at = beat_under(event, @reachable)}
     on.pointerleave={@pointed_at = none}
     on.click={

@@ -2,6 +2,7 @@ import icons { Icon }
 import widgets/menus
 import ./piece { Preset }
 import ./playback
+import ./saving
 import ./studio
 
 pub view Transport() {
@@ -63,6 +64,9 @@ pub view PieceTools() {
       on.click={studio.redo_change()}
     >
       <Icon name={icons.redo_2}/>
+    </button>
+    <button class="ghost" on.click={saving.copy_link()}>
+      <Icon name={icons.link}/>"Copy a link"
     </button>
   </div>
 }

@@ -1,0 +1,46 @@
+import ./helpers { layout_of }
+
+test "a piece reads back" (
+  holes: List<(Column, Hole)>,
+  pans: List<Pan>,
+  tempo: Tempo,
+  tuning: Tuning,
+) {
+  piece = Piece { layout: layout_of(holes, pans), tempo, tuning }
+  expect decode(encode(piece)) == piece
+}
+
+test "a link that has been sent goes on meaning the same" {
+  pan = Pan {
+    spot: Spot { shelf: 2, column: 5 },
+    metal: :tin,
+    size: 24,
+    tipping_point: 50,
+    pour: :left,
+  }
+
+  layout = layout_of([(5, Hole { gap: 4, delay: 3 })], [pan])
+  expect decode("90-minor-h5.4.3-p1.2.5.tin.24.50.left")
+    == Piece { layout, tempo: 90, tuning: :minor }
+}
+
+test "a damaged code is refused" {
+  code = each(
+    "",
+    "90",
+    "0-minor",
+    "90-polka",
+    "90-minor-",
+    "90-minor-h9.4.0",
+    "90-minor-h1.4.4",
+    "90-minor-h1.0.0",
+    "90-minor-h1.4.0-h1.2.0",
+    "90-minor-p1.2.5.tin.24.50",
+    "90-minor-p1.4.5.tin.24.50.left",
+    "90-minor-p1.2.5.tin.65.50.left",
+    "90-minor-p1.2.5.tin.24.50.left-p2.2.5.tin.24.50.left",
+    "90-minor-p1.2.5.tin.24.50.left-p1.3.5.tin.24.50.left",
+  )
+
+  expect decode(code) is none
+}

@@ -1,0 +1,48 @@
+// Keeps the listener's piece in the browser, and passes pieces around as links.
+import browser
+import router
+import storage
+import widgets/toasts
+import ./piece_code { decode, encode }
+import ./studio
+
+live saved = storage.slot("attic", "", on.outside_change: follow_other_tab())
+
+task keep_saved {
+  if decode(@saved.value) is some(own) { studio.restore(own) }
+  if router.query("attic") is some(code) { open_link(code) }
+  loop {
+    seen = copy studio.piece
+    await until studio.piece != seen
+    if decode(@saved.value) != studio.piece { @saved.set(encode(studio.piece)) }
+
+    // A reload should now bring back the change, and not the link's piece.
+    if router.query("attic") is not none { router.replace("?") }
+  }
+}
+
+// A link's piece isn't saved over the listener's own until it's changed.
+fn open_link(code: Str) {
+  if decode(code) is some(shared) {
+    studio.open(shared)
+    toasts.show("This attic came from a link. Undo goes back to yours.")
+  } else {
+    toasts.show("That link is damaged, so this is your own attic.", kind: :warning)
+  }
+}
+
+fn follow_other_tab() {
+  if router.query("attic") is none and decode(@saved.value) is some(own) { studio.restore(own) }
+}
+
+pub action copy_link() {
+  skip if running
+
+  page_address = window.location.href.cut('#').0.cut('?').0
+  if await Clipboard.write("{page_address}?attic={encode(studio.piece)}") {
+    toasts.show("Copied a link to this attic.", kind: :success)
+  } else {
+    router.replace("?attic={encode(studio.piece)}")
+    toasts.show("The browser wouldn't copy the link, so it's in the address bar.", kind: :warning)
+  }
+}

@@ -1,0 +1,50 @@
+import test_tabs { css, open_tab }
+
+with test_tabs
+
+const link = "/?attic=90-minor-h5.4.3-p1.2.5.tin.24.50.left"
+
+test "the attic is still there after a reload" {
+  tab = open_tab("/")
+  tab.click("Poke a hole over column 1")
+  tab.type("Tempo", "77")
+  tab.reload()
+  expect tab.is_visible("Hole over column 1") and tab.value("Tempo") == "77"
+  expect tab.is_disabled("Undo")
+}
+
+test "a second tab follows the first, and can't undo its work" {
+  first = open_tab("/")
+  second = open_tab("/")
+  second.click("Poke a hole over column 9")
+  first.click("Poke a hole over column 1")
+  expect second.count(css(".hole")) == 6 and second.is_disabled("Undo")
+}
+
+test "a link opens its attic, and leaves the listener's own alone" {
+  tab = open_tab("/")
+  tab.click("Poke a hole over column 1")
+  visitor = open_tab(link)
+  expect visitor.is_visible("Pan 1 on shelf 3, column 6") and visitor.count(css(".hole")) == 1
+  visitor.click("Copy a link")
+  expect (visitor.copied() else "").ends_with(link)
+  tab.reload()
+  expect tab.count(css(".hole")) == 5
+  visitor.click("Undo")
+  expect visitor.count(css(".hole")) == 5
+}
+
+test "a change to a link's attic outlasts a reload" {
+  tab = open_tab(link)
+  tab.click("Poke a hole over column 1")
+  tab.reload()
+  expect tab.count(css(".hole")) == 2
+}
+
+test "a damaged link or save gives the usual attic" {
+  tab = open_tab("/?attic=90-minor-h5.4")
+  expect tab.is_visible("That link is damaged, so this is your own attic.")
+  tab.store(:local, "attic", `"nonsense"`)
+  tab.reload()
+  expect tab.count(css(".pan")) == 8
+}
