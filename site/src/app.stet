@@ -1,5 +1,6 @@
 import widgets/toasts
 import widgets/tooltips
+import ./help { Help }
 import ./inspector { Inspector }
 import ./scene { Scene }
 import ./sound_panel { SoundPanel }
@@ -11,7 +12,7 @@ import ./toolbar { PieceTools, Transport }
 with Speaker = WebSpeaker {}
 
 view Page() {
-  <main class="dark">
+  <main class="dark" on.keydown={help.run_shortcut(event)}>
     <header>
       <h1>"Pans Under a Leaky Roof"</h1>
       <Transport/>
@@ -26,6 +27,7 @@ view Page() {
       <Tally/>
       <SoundPanel/>
     </div>
+    <Help/>
     <toasts.ToastList/>
     <tooltips.Tooltips/>
   </main>

@@ -1,5 +1,6 @@
 import icons { Icon }
 import widgets/menus
+import ./help
 import ./piece { Preset }
 import ./playback
 import ./saving
@@ -67,6 +68,9 @@ pub view PieceTools() {
     </button>
     <button class="ghost" on.click={saving.copy_link()}>
       <Icon name={icons.link}/>"Copy a link"
+    </button>
+    <button class="ghost icon" aria-label="Help" data-tip="Help" on.click={help.open()}>
+      <Icon name={icons.info}/>
     </button>
   </div>
 }
