@@ -2,15 +2,17 @@
 
 @palette { color: #f0b35e; gray: cool }
 
+/* It is always evening on the screen, so the light colors are only for paper. */
 :root {
   color-scheme: dark;
   --font-heading: "Iowan Old Style", "Palatino Linotype", Palatino, Georgia, serif;
   --radius: 8px;
-  --background: #10141f;
-  --card: #121725;
-  --popover: #1d2436;
-  --muted: #252d42;
-  --accent: #252d42;
+  --background: light-dark(white, #10141f);
+  --card: light-dark(white, #121725);
+  --popover: light-dark(white, #1d2436);
+  --muted: light-dark(white, #252d42);
+  --secondary: light-dark(white, #252d42);
+  --accent: light-dark(white, #252d42);
   --panel: #181e2d;
   --line: #2a3247;
   --water: #6cc4f0;

@@ -38,3 +38,17 @@ test "a pan's water rises, and its note falls" {
   expect tab.texts(css("[data-pan='2'] .note")) == ["A5"]
   expect (tab.attribute(css("[data-pan='2'] .water"), "d") else "").contains(" -15.")
 }
+
+test "on a phone everything fits, with a pan's settings right under the attic" {
+  tab = open_tab("/")
+  tab.resize(340, 700)
+  tab.click("Pan 1 on shelf 1, column 2")
+  expect not tab.overflows_horizontally(css("html"))
+  expect not tab.overflows_horizontally(css(".inspector"))
+  expect tab.bounding_box(css(".inspector")).y < tab.bounding_box(css(".timeline")).y
+}
+
+test "clicking and typing at random breaks nothing" {
+  set_time_limit(120s)
+  open_tab("/").run_random_steps(120)
+}

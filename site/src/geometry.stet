@@ -10,7 +10,7 @@ pub const shelf_spacing = 80.0
 pub const floor_y = 548.0
 
 const top_shelf_y = 230.0
-const first_band_y = top_shelf_y - 68.0
+const first_band_y = top_shelf_y - 51.0
 const ridge_y = 70.0
 const roof_slope = 0.16
 

@@ -38,7 +38,7 @@ pub view Help() {
       <h2 tabindex="-1" autofocus>"How the attic works"</h2>
       <p>
         "Water falls one shelf each beat, and plays the first pan in its way. "
-        "Larger pans are lower, and water bends them lower still."
+        "Larger pans sound lower, and water bends them lower still."
       </p>
       <p>
         "When the water reaches the dotted line, the pan tips all of it out. "

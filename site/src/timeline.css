@@ -20,7 +20,7 @@ select { width: auto; margin-left: auto; }
 
 .lane { border-radius: 4px; }
 .selected { background: #ffd08a14; box-shadow: -0.35rem 0 #ffd08a14, 0.35rem 0 #ffd08a14; }
-.lane button { display: flex; gap: 0.4rem; justify-content: start; height: 100%; min-height: 0; padding: 0; }
+.lane button { display: flex; gap: 0.4rem; align-items: center; justify-content: start; height: 100%; min-height: 0; padding: 0; }
 
 .tag {
   width: 1.1rem;

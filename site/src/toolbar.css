@@ -8,3 +8,7 @@
 }
 
 .tools { margin-left: auto; }
+
+@media (width < 40rem) {
+  .tools { flex: 1 0 100%; justify-content: space-between; }
+}
