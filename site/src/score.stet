@@ -12,30 +12,33 @@ const longest_fill = 6
 
 // `attic` is as the reported beat left it.
 pub fn sounds_of(report: Report, attic: Attic, tuning: Tuning) -> List<Sound> {
+  // When several splashes land together, the largest leads and the others just ring their pans.
+  splashes = report.strikes.filter(strike => strike.fall.source is not :roof)
+  leader = splashes.max_by(strike => strike.fall.drops)
   var sounds = List<Sound>()
   for strike in report.strikes {
     pan = attic.layout.pans[strike.pan]
     step = tuning.step_of(pan, water_when_struck(strike, report, attic))
-    if strike.fall.source is :roof {
-      sounds.push(Sound { voice: :ring(pan.metal, tuning.pitch_at(step)), column: pan.spot.column })
-    } else {
+    if leader == strike {
       sounds += fill(pan, step, strike.fall.drops, tuning) + chord(pan, step, tuning)
+    } else {
+      sounds.push(Sound { voice: :ring(pan.metal, tuning.pitch_at(step)), column: pan.spot.column })
     }
   }
 
-  for spill in report.spills {
+  if report.spills.max_by(it => it.drops) is some(spill) {
     sounds.push(slosh(attic.layout.pans[spill.pan].spot.column, spill.drops))
   }
 
-  for miss in report.misses {
-    if miss.source is not :roof { sounds.push(slosh(miss.column, miss.drops)) }
+  if report.misses.max_by(it => it.drops) is some(miss) and miss.drops > 1 {
+    sounds.push(slosh(miss.column, miss.drops))
   }
 
   sounds
 }
 
 // A pan that tips is struck first, while it's still full.
-pub fn water_when_struck(strike: Strike, report: Report, attic: Attic) -> Int {
+fn water_when_struck(strike: Strike, report: Report, attic: Attic) -> Int {
   report.spills.first_where(spill => spill.pan == strike.pan)?.drops else attic.water_in(strike.pan)
 }
 

@@ -29,3 +29,14 @@ test "a splash plays a fill down to the lower pan's new note, and a chord on tha
   chord_on_e: List<Voice> = [:swell(52.0), :swell(59.0), :swell(69.0)]
   expect voices_on(10, cascade())[..5] == fill_to_e + chord_on_e
 }
+
+test "two splashes on one beat make one chord, and both pans ring" {
+  hole = Hole { gap: 2 }
+  iron = Pan { ..pan_on(1, 1, 9), metal: :iron }
+  layout =
+    layout_of([(0, hole), (1, hole)], [pan_on(0, 0, 4), pan_on(0, 1, 4), pan_on(1, 0, 9), iron])
+  voices = voices_on(9, layout)
+  expect voices.count(voice => voice is :swell(_)) == 3
+  expect voices.any(voice => voice is :ring(:iron, _))
+    and voices.any(voice => voice is :ring(:copper, _))
+}

@@ -3,6 +3,8 @@ import browser
 import random
 import ./layout { Metal }
 
+pub type Sources = List<AudioScheduledSourceNode>
+
 // One of the frequencies that a pan rings at, as a multiple of its note's.
 data Partial { ratio: F64, level: F64, seconds: F64 }
 
@@ -18,7 +20,8 @@ fn partials(metal: Metal) -> List<Partial> {
 }
 
 // The note starts a little sharp and settles, as it does when the water in a real pan is stirred.
-pub fn ring(output: AudioNode, start: F64, metal: Metal, hertz: F64) {
+pub fn ring(output: AudioNode, start: F64, metal: Metal, hertz: F64) -> Sources {
+  var tones: Sources = []
   for partial in partials(metal) {
     tone = OscillatorNode(output.context, frequency: hertz * partial.ratio)
     tone.detune.set_value_at_time(55, start)
@@ -26,22 +29,29 @@ pub fn ring(output: AudioNode, start: F64, metal: Metal, hertz: F64) {
     tone.connect(envelope(output, start, 0.26 * partial.level, 0.003, partial.seconds))
     tone.start(start)
     tone.stop(start + partial.seconds)
+    tones.push(tone)
   }
+
+  tones
 }
 
 // Two tones that are slightly apart beat slowly against each other.
-pub fn swell(output: AudioNode, start: F64, hertz: F64) {
-  seconds = 11.0
+pub fn swell(output: AudioNode, start: F64, hertz: F64) -> Sources {
+  var tones: Sources = []
+  seconds = 24.0
   shape = envelope(output, start, 0.04, 0.9, seconds)
   for cents in [-4, 4] {
     tone = OscillatorNode(output.context, frequency: hertz, detune: cents, type: :triangle)
     tone.connect(shape)
     tone.start(start)
     tone.stop(start + seconds)
+    tones.push(tone)
   }
+
+  tones
 }
 
-pub fn slosh(output: AudioNode, start: F64, hiss: AudioBuffer) {
+pub fn slosh(output: AudioNode, start: F64, hiss: AudioBuffer) -> Sources {
   seconds = 1.1
   source = AudioBufferSourceNode(output.context, buffer: hiss)
   filter = BiquadFilterNode(output.context, type: :bandpass, q: 1.6)
@@ -51,6 +61,7 @@ pub fn slosh(output: AudioNode, start: F64, hiss: AudioBuffer) {
   filter.connect(envelope(output, start, 0.3, 0.09, seconds))
   source.start(start)
   source.stop(start + seconds)
+  [source]
 }
 
 // Rises to `peak` in `attack` seconds, and has died away by `seconds`.
