@@ -32,7 +32,8 @@ fn open_link(code: Str) {
 }
 
 fn follow_other_tab() {
-  if router.query("attic") is none and decode(@saved.value) is some(own) { studio.restore(own) }
+  own = decode(@saved.value) else return
+  if router.query("attic") is none { studio.restore(own) } else { studio.let_undo_return_to(own) }
 }
 
 pub action copy_link() {

@@ -34,6 +34,14 @@ test "a link opens its attic, and leaves the listener's own alone" {
   expect visitor.count(css(".hole")) == 5
 }
 
+test "Undo from a link goes back to the newest of the listener's own work" {
+  visitor = open_tab(link)
+  open_tab("/").click("Poke a hole over column 1")
+  expect visitor.count(css(".hole")) == 1
+  visitor.click("Undo")
+  expect visitor.count(css(".hole")) == 5
+}
+
 test "a change to a link's attic outlasts a reload" {
   tab = open_tab(link)
   tab.click("Poke a hole over column 1")

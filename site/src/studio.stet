@@ -57,6 +57,11 @@ pub fn restore(saved: Piece) {
   @history.clear()
 }
 
+pub fn let_undo_return_to(saved: Piece) {
+  @history.clear()
+  @history.record(saved)
+}
+
 pub fn select(item: Item?) { @last_selected = item }
 
 // Selects what's at this place, after adding a hole or a pan if it's empty.
