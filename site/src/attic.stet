@@ -57,6 +57,10 @@ spec fn is_drip_under_a_pan(fall: Fall, layout: Layout) -> Bool {
   }
 }
 
+spec fn is_drip_just_past(fall: Fall, pan: Pan) -> Bool {
+  fall.source is :roof and pan.spot.column == fall.column and pan.spot.shelf == fall.level - 1
+}
+
 // This is false only for the few beats after a pan is put above a drip that's already falling.
 spec fn Attic.has_no_drip_under_a_pan(self) -> Bool {
   every fall in @falling { not is_drip_under_a_pan(fall, @layout) }
@@ -65,8 +69,14 @@ spec fn Attic.has_no_drip_under_a_pan(self) -> Bool {
 // Plays the next beat.
 pub fn Attic.advance(edit self) -> ignorable Report {
   claim @beat == old @beat + 1 and identical(@layout, old @layout)
+  claim @leaked == old @leaked + @layout.holes.values().count(hole => hole.drips_on(@beat))
 
-  // A drip never gets past a pan, and there's no pan above the one that it sounds.
+  // No drip has just passed through a pan, however the attic was rearranged while it fell.
+  claim every fall in @falling {
+    every _, pan in @layout.pans { not is_drip_just_past(fall, pan) }
+  }
+
+  // There's no pan above the one that a drip sounds.
   claim if old @has_no_drip_under_a_pan() {
     @has_no_drip_under_a_pan()
       and every strike in result.strikes { not is_drip_under_a_pan(strike.fall, @layout) }

@@ -9,6 +9,12 @@ pub const horizon = 512
 
 // The attic as it would be if this pan were swapped now for one of another size.
 pub fn resized(attic: Attic, number: PanNumber, size: PanSize) -> Attic {
+  claim result.beat == attic.beat
+  claim every other, pan in attic.layout.pans {
+    result.layout.pans.get(other) == (if other == number { Pan { ..pan, size } } else { pan })
+      and result.water_in(other) == attic.water_in(other)
+  }
+
   var changed = attic, layout = attic.layout
   if attic.layout.pans.get(number) is some(pan) { layout.put_pan(number, Pan { ..pan, size }) }
   changed.rearrange(layout)
