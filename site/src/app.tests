@@ -37,6 +37,7 @@ test "a pan's water rises, and its note falls" {
   // It holds 4 drops of 8, so the water is halfway from its bottom at 3.5 to its rim at 27.
   expect tab.texts(css("[data-pan='2'] .note")) == ["A5"]
   expect (tab.attribute(css("[data-pan='2'] .water"), "d") else "").contains(" -15.")
+  expect (tab.attribute(css("[data-pan='2'] .limit"), "d") else "").contains(" -21.125H")
 }
 
 test "on a phone everything fits, with a pan's settings right under the attic" {

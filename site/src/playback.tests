@@ -11,10 +11,9 @@ FakeSpeaker is Speaker {
 
 with test_tabs, Speaker = FakeSpeaker {}
 
-test "each beat's drips reach the speaker, at the chosen tempo and tuning" {
+test "each beat's drips reach the speaker, at the chosen tempo" {
   tab = open_tab("/")
   tab.type("Tempo", "120")
-  tab.type("Tuning", "Minor scale")
   tab.click("Let it rain")
   wait(1.2s)
   heard = Speaker.play_beat.calls.map(call => call.args.sounds.map(sound => sound.voice))
@@ -31,4 +30,30 @@ test "the rain is heard only while it plays" {
   tab.click("Pause")
   levels = Speaker.set_levels.calls.map(call => (call.args.volume, call.args.rain))
   expect levels == [(0.8, 0.0), (0.5, 0.0), (0.5, 0.5), (0.5, 0.25), (0.5, 0.0)]
+}
+
+test "the music goes on in a hidden tab" {
+  tab = open_tab("/")
+  tab.type("Tempo", "60")
+  tab.click("Let it rain")
+  tab.hide()
+  wait(5.5s)
+  expect Speaker.play_beat.calls.size == 6
+}
+
+test "a clicked pan sounds its note, but not while the rain plays" {
+  tab = open_tab("/")
+  tab.click("Pan 1 on shelf 1, column 2")
+  tab.click("Let it rain")
+  tab.click("Pan 2 on shelf 1, column 4")
+  expect Speaker.play_now.calls.map(call => call.args.sound.voice) == [:ring(:copper, 74.0)]
+}
+
+test "another tuning changes the notes that are heard" {
+  tab = open_tab("/")
+  tab.type("Tuning", "Minor scale")
+  for _ in 0..4 { tab.click("Play one beat") }
+
+  // Pan 4 is on the second step of the scale, which goes from E to F.
+  expect Speaker.play_beat.calls[3].args.sounds.any(sound => sound.voice == :ring(:brass, 77.0))
 }
