@@ -14,12 +14,15 @@ const longest_fill = 6
 pub fn sounds_of(report: Report, attic: Attic, tuning: Tuning) -> List<Sound> {
   // When several splashes land together, the largest leads and the others just ring their pans.
   splashes = report.strikes.filter(strike => strike.fall.source is not :roof)
-  leader = splashes.max_by(strike => strike.fall.drops)
+  largest = splashes.max_by(strike => strike.fall.drops)
+
+  // Two splashes can be just alike, so the leader is known by its position.
+  leader = report.strikes.find_where(strike => largest == strike)
   var sounds = List<Sound>()
-  for strike in report.strikes {
+  for at, strike in report.strikes {
     pan = attic.layout.pans[strike.pan]
     step = tuning.step_of(pan, water_when_struck(strike, report, attic))
-    if leader == strike {
+    if leader == at {
       sounds += fill(pan, step, strike.fall.drops, tuning) + chord(pan, step, tuning)
     } else {
       sounds.push(Sound { voice: :ring(pan.metal, tuning.pitch_at(step)), column: pan.spot.column })

@@ -1,10 +1,14 @@
 import ./helpers { attic_after, cascade, layout_of, pan_on }
 import ./layout { Hole, Layout }
 
-fn voices_on(beat: Int, layout: Layout) -> List<Voice> {
+fn sounds_on(beat: Int, layout: Layout) -> List<Sound> {
   var attic = attic_after(beat - 1, layout)
   report = attic.advance()
-  sounds_of(report, attic, :major).map(sound => sound.voice)
+  sounds_of(report, attic, :major)
+}
+
+fn voices_on(beat: Int, layout: Layout) -> List<Voice> {
+  sounds_on(beat, layout).map(sound => sound.voice)
 }
 
 test "a drip over a stack of pans makes one sound, which is the top pan's" {
@@ -39,4 +43,55 @@ test "two splashes on one beat make one chord, and both pans ring" {
   expect voices.count(voice => voice is :swell(_)) == 3
   expect voices.any(voice => voice is :ring(:iron, _))
     and voices.any(voice => voice is :ring(:copper, _))
+}
+
+test "the largest splash plays the run and the chord, wherever it stands" {
+  largest = each(0..3)
+  var layout = Layout()
+
+  // Every upper pan tips on beat 14. The largest splash has 13 drops, and the others 7 or 5.
+  for column in 0..3 {
+    (gap, size, metal) = [(1, 13, Metal.iron), (2, 7, :tin), (3, 5, :tin)][(column - largest).abs()]
+    layout.holes[column] = Hole { gap }
+    layout.add_pan(pan_on(0, column, size))
+    layout.add_pan(Pan { ..pan_on(1, column, 64), metal })
+  }
+
+  sounds = sounds_on(15, layout)
+  expect sounds.filter(it => it.voice is :swell(_)).map(it => it.column) == [largest; 3]
+  expect sounds.filter(it => it.voice is :ring(:iron, _)).map(it => it.beats_late)
+    == [0.0, 0.5, 1.0, 1.5, 2.0]
+  expect sounds.filter(it => it.voice is :ring(:tin, _)).map(it => it.beats_late) == [0.0, 0.0]
+}
+
+test "two splashes that are just alike make one chord" {
+  hole = Hole { gap: 16 }
+  var layout =
+    layout_of([(0, hole), (1, hole)], [pan_on(0, 0, 9), pan_on(0, 1, 9), pan_on(1, 0, 9)])
+  var attic = attic_after(2, layout)
+
+  // Two pans that hold a drop each are taken away from the same spot, between two beats.
+  layout.remove_pan(1)
+  layout.put_pan(2, pan_on(0, 0, 9))
+  attic.rearrange(layout)
+  layout.remove_pan(2)
+  attic.rearrange(layout)
+  report = attic.advance()
+  sounds = sounds_of(report, attic, :major)
+  expect sounds.count(it => it.voice is :swell(_)) == 3
+  expect sounds.count(it => it.voice is :ring(_, _)) == 2
+}
+
+test "a run swells to its last note, and has six at most" {
+  iron = Pan { ..pan_on(1, 0, 64), metal: :iron }
+  layout = layout_of([(0, Hole { gap: 1 })], [pan_on(0, 0, 40), iron])
+  run = sounds_on(42, layout).filter(it => it.voice is :ring(:iron, _))
+  expect run.size == 6
+  expect every i in 1..run.size { 0.0 < run[i - 1].loudness < run[i].loudness <= 1.0 }
+}
+
+test "a spill sloshes as it leaves its pan, and again where it hits the floor" {
+  layout = layout_of([(4, Hole { gap: 4 })], [pan_on(3, 4, 4, pour: :right)])
+  expect sounds_on(17, layout).filter(it => it.voice is :slosh).map(it => it.column) == [4]
+  expect sounds_on(18, layout) == [Sound { voice: :slosh, column: 5, loudness: 0.4 }]
 }
