@@ -1,15 +1,24 @@
 import widgets/toasts
 import widgets/tooltips
+import ./attic { Attic }
 import ./help { Help }
 import ./inspector { Inspector }
+import ./saving
 import ./scene { Scene }
 import ./sound_panel { SoundPanel }
 import ./speaker { Speaker, WebSpeaker }
+import ./studio
 import ./tally { Tally }
 import ./timeline { Timeline }
 import ./toolbar { PieceTools, Transport }
 
 with Speaker = WebSpeaker {}
+
+// An Attic can't lose a drop, so the page could only lose one by making a new Attic. It does that
+// just when it loads, and when the listener starts over or opens another piece.
+claim never uses Attic.new except [studio.first_attic, studio.start_over]
+claim never uses studio.start_over except [studio.open, toolbar.StartOver, help.run_shortcut]
+claim never uses studio.open except [toolbar.AtticsMenu, saving.open_link]
 
 view Page() {
   <main class="dark" on.keydown={help.run_shortcut(event)}>

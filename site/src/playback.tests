@@ -1,13 +1,6 @@
 import test_tabs { open_tab, wait }
-import ./score { Sound, Voice }
-
-type FakeSpeaker {}
-
-FakeSpeaker is Speaker {
-  fn play_beat(self, _sounds: [Sound], _seconds: F64) {}
-  fn play_now(self, _sound: Sound) {}
-  fn set_levels(self, _volume: F64, _rain: F64) {}
-}
+import ./page_helpers { FakeSpeaker }
+import ./score { Voice }
 
 with test_tabs, Speaker = FakeSpeaker {}
 

@@ -11,7 +11,9 @@ pub type Knob = tempo | gap(Column) | delay(Column) | size(PanNumber) | tipping_
 
 const first_piece = Preset.shower.piece()
 
-pub var attic = Attic(first_piece.layout)
+fn first_attic() -> Attic { Attic(first_piece.layout) }
+
+pub var attic = first_attic()
 pub var tempo = first_piece.tempo
 pub var tuning = first_piece.tuning
 

@@ -1,6 +1,8 @@
-import test_tabs { css, open_tab }
+import test_tabs { BrowserTab, css, open_tab }
+import ./page_helpers { FakeSpeaker, play_beats }
+import ./speaker { Speaker }
 
-with test_tabs
+with test_tabs, Speaker = FakeSpeaker {}
 
 test "a bare attic starts dry and says what to do, and Undo brings the old one back" {
   tab = open_tab("/")
@@ -42,4 +44,113 @@ test "a new pan has nothing of the old one that had its number" {
   tab.click("Put a pan on shelf 1, column 1")
   expect tab.count(css("[data-pan='1'] .ring")) == 0
   expect tab.has_text(css(".summary"), "It has 0 drops in it.")
+}
+
+// One hole drips on every beat into pan 1, which pours each four drops toward pan 2. The other
+// drips on odd beats, onto the floor. After ten beats, there's water everywhere.
+fn open_wet_attic() -> BrowserTab {
+  tab = open_tab("/")
+  code = "60-major-h0.1.0-h4.2.0-p1.0.0.tin.4.100.right-p2.2.1.iron.20.100.down"
+  tab.store(:local, "attic", "\"{code}\"")
+  play_beats(tab, 10)
+  tab
+}
+
+const lower_pan = "Pan 2 on shelf 3, column 2"
+
+fn expect_water_untouched(tab: BrowserTab) {
+  expect tab.is_visible("Beat 10")
+  expect tab.texts(css(".tally dd")) == ["15", "7", "5", "3"]
+  for (place, drops) in [("100 196", 1), ("200 356", 4), ("500 276", 1), ("500 436", 1)] {
+    expect tab.count(css(".fall[transform='translate({place})'] .drop")) == drops
+  }
+
+  tab.click("Select pan 2")
+  expect tab.has_text(css(".summary"), "It has 4 drops in it.")
+}
+
+type Edit =
+  | poke_hole
+  | patch_hole
+  | carry_hole
+  | gap
+  | delay
+  | add_pan
+  | carry_pan
+  | metal
+  | size
+  | tipping_point
+  | pour
+  | suggested_size
+  | tempo
+  | tuning
+
+fn make(tab: BrowserTab, change: Edit) {
+  is_to_hole = change is :patch_hole | :gap | :delay
+  tab.click(if is_to_hole { "Hole over column 5" } else { lower_pan })
+  match change {
+    :poke_hole => tab.click("Poke a hole over column 9")
+    :patch_hole => tab.click("Patch it")
+    :carry_hole => tab.press_in("Hole over column 5", "shift+left")
+    :gap => tab.type("Drips every", "7")
+    :delay => tab.type("Starting on", "2")
+    :add_pan => tab.click("Put a pan on shelf 2, column 5")
+    :carry_pan => tab.press_in(lower_pan, "shift+up")
+    :metal => tab.click("Brass")
+    :size => tab.type("Size", "4")
+    :tipping_point => tab.type("Tipping point", "10")
+    :pour => tab.click("Left")
+    :suggested_size => {
+      tab.type("Tip it on beat", "11")
+      tab.click("Use size 8")
+    }
+    :tempo => tab.type("Tempo", "200")
+    :tuning => tab.type("Tuning", "Untuned")
+  }
+}
+
+test "no edit disturbs the water, and nor does undoing or redoing it" {
+  change = Edit.all[each(0..Edit.all.size)]
+  tab = open_wet_attic()
+  before = tab.stored(:local, "attic")
+  make(tab, change)
+  after = tab.stored(:local, "attic")
+  expect after != before
+  expect_water_untouched(tab)
+
+  for (button, saved) in [("Undo", before), ("Redo", after)] {
+    tab.click(button)
+    expect tab.stored(:local, "attic") == saved
+    expect_water_untouched(tab)
+  }
+}
+
+test "dragging a hole or a pan doesn't disturb the water" {
+  tab = open_wet_attic()
+  tab.drag("Hole over column 5", "Poke a hole over column 9")
+  tab.drag(lower_pan, "Put a pan on shelf 2, column 9")
+  expect tab.is_visible("Hole over column 9") and tab.is_visible("Pan 2 on shelf 2, column 9")
+  expect_water_untouched(tab)
+}
+
+test "the water outlasts the shortcuts, the help, a copied link and another tab's edit" {
+  tab = open_wet_attic()
+  tab.click("Poke a hole over column 9")
+  for key in ["ctrl+z", "ctrl+shift+z", "?", "escape"] { tab.press(key) }
+  tab.click("Copy a link")
+  open_tab("/").click("Poke a hole over column 8")
+  expect tab.count(css(".hole")) == 4
+  expect_water_untouched(tab)
+
+  // Playing and pausing at once is one beat, on which the spill lands and both holes drip.
+  for _ in 0..2 { tab.press("p") }
+  expect tab.texts(css(".tally dd")) == ["17", "4", "10", "3"]
+}
+
+test "a pan that Undo brings back is empty, since its water has fallen" {
+  tab = open_wet_attic()
+  tab.press_in(lower_pan, "delete")
+  tab.click("Undo")
+  expect tab.is_visible(lower_pan)
+  expect tab.texts(css(".tally dd")) == ["15", "11", "1", "3"]
 }

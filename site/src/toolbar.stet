@@ -25,29 +25,25 @@ pub view Transport() {
     >
       <Icon name={icons.step_forward}/>
     </button>
-    <button
-      class="ghost icon"
-      aria-label="Start over"
-      data-tip="Start over with dry pans"
-      on.click={studio.start_over()}
-    >
-      <Icon name={icons.rotate_ccw}/>
-    </button>
+    <StartOver/>
     <span class="beat">"Beat {studio.attic.beat}"</span>
   </div>
 }
 
+view StartOver() {
+  <button
+    class="ghost icon"
+    aria-label="Start over"
+    data-tip="Start over with dry pans"
+    on.click={studio.start_over()}
+  >
+    <Icon name={icons.rotate_ccw}/>
+  </button>
+}
+
 pub view PieceTools() {
   <div class="row tools">
-    <menus.Menu class="ghost">
-      view label() {
-        <Icon name={icons.house}/>
-        "Attics"
-      }
-      for preset in Preset.all {
-        <menus.MenuItem on.click={studio.open(preset.piece())}>{preset.label}</menus.MenuItem>
-      }
-    </menus.Menu>
+    <AtticsMenu/>
     <button
       class="ghost icon"
       aria-label="Undo"
@@ -73,4 +69,16 @@ pub view PieceTools() {
       <Icon name={icons.info}/>
     </button>
   </div>
+}
+
+view AtticsMenu() {
+  <menus.Menu class="ghost">
+    view label() {
+      <Icon name={icons.house}/>
+      "Attics"
+    }
+    for preset in Preset.all {
+      <menus.MenuItem on.click={studio.open(preset.piece())}>{preset.label}</menus.MenuItem>
+    }
+  </menus.Menu>
 }

@@ -1,0 +1,16 @@
+import test_tabs { BrowserTab }
+import ./score { Sound }
+import ./speaker { Speaker }
+
+// With this in place of the browser's sound, a test doesn't need Chromium to play beats.
+pub data FakeSpeaker {}
+
+pub FakeSpeaker is Speaker {
+  fn play_beat(self, _sounds: [Sound], _seconds: F64) {}
+  fn play_now(self, _sound: Sound) {}
+  fn set_levels(self, _volume: F64, _rain: F64) {}
+}
+
+pub fn play_beats(tab: BrowserTab, count: Int) {
+  for _ in 0..count { tab.click("Play one beat") }
+}
