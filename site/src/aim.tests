@@ -1,6 +1,8 @@
 import test_tabs { css, open_tab, wait }
+import ./page_helpers { FakeSpeaker, play_beats }
+import ./speaker { Speaker }
 
-with test_tabs
+with test_tabs, Speaker = FakeSpeaker {}
 
 // Drips reach pan 2 on every third beat, and it tips when it's three quarters full.
 const second_pan = "Select pan 2"
@@ -75,4 +77,57 @@ test "a click on the timeline aims that lane's pan, at a beat close by that work
   expect (tab.attribute(css("[data-lane='2'] .reachable"), "d") else "").starts_with(
     "M9 15V20M12 15V20"
   )
+}
+
+test "late in a piece, sizes are offered for just the next 512 beats" {
+  set_time_limit(120s)
+
+  // Drips land on beats 8, 24, 40 and so on. The 38th lands on beat 600.
+  tab = open_tab("/?attic=60-major-h0.16.6-p1.0.0.tin.64.100.down")
+  tab.click("Let it rain")
+  wait(599.5s)
+  tab.click("Pause")
+  tab.click("Select pan 1")
+  for (beat, advice) in [
+    (600, "Beat 600 has been played. Choose a later one, or start over."),
+    (601, "At size 38, it would tip on beat 601."),
+    (602, "Found no size that tips on beat 602."),
+    (1113, "That's too far off. Choose one of the next 512 beats."),
+    (1112, "At size 32, it would tip on beat 1112."),
+  ] {
+    tab.type("Tip it on beat", "{beat}")
+    expect tab.texts(css(".advice p")) == [advice]
+  }
+
+  // It's too full for that size, so it empties at once, and then takes 32 drips.
+  tab.click("Use size 32")
+  tab.click("Let it rain")
+  wait(510.5s)
+  expect tab.texts(css(".lane .next")) == ["beat 1112"]
+  expect tab.texts(css(".advice p")) == ["At this size, it will tip on beat 1112."]
+  expect tab.texts(css(".tally dd")) == ["70", "1", "31", "38"]
+  wait(1s)
+  expect tab.is_visible("Beat 1112") and tab.texts(css(".tally dd")) == ["70", "32", "0", "38"]
+}
+
+test "taking a suggestion changes the pan's size, and nothing else" {
+  tab = open_tab("/?attic=90-minor-h3.2.0-p7.1.3.tin.24.50.left-p2.3.2.iron.9.100.down")
+  play_beats(tab, 5)
+  tab.click("Select pan 7")
+  tab.type("Tip it on beat", "11")
+
+  // The offer follows a change that's made while it shows. Five drips land by beat 11.
+  expect tab.is_visible("Use size 10")
+  tab.type("Tipping point", "25")
+  tab.click("Use size 20")
+  expect tab.stored(:local, "attic")
+    == `"90-minor-h3.2.0-p7.1.3.tin.20.25.left-p2.3.2.iron.9.100.down"`
+}
+
+test "a pan that's slow to get water is still offered the beats that it can reach" {
+  // Pan 1 takes 30 drips, so nothing reaches pan 2 until beat 467.
+  tab = open_tab("/?attic=60-major-h0.16.0-p1.0.0.tin.30.100.down-p2.1.0.tin.64.100.down")
+  tab.click("Select pan 2")
+  tab.type("Tip it on beat", "20")
+  expect tab.texts(css(".advice button")) == ["Try beat 467"]
 }

@@ -1,6 +1,8 @@
 import test_tabs { css, open_tab, wait }
+import ./page_helpers { FakeSpeaker }
+import ./speaker { Speaker }
 
-with test_tabs
+with test_tabs, Speaker = FakeSpeaker {}
 
 test "the timeline shows when each pan will spill" {
   tab = open_tab("/")
@@ -34,4 +36,23 @@ test "patching a hole takes its spills off the timeline" {
   tab.press_in("Hole over column 4", "delete")
   expect tab.texts(css("[data-lane='2'] .next")) == ["not soon"]
   expect tab.texts(css("[data-lane='5'] .next")) == ["beat 96"]
+}
+
+test "late in a piece, the timeline still shows the spills, and a click on it gets a size" {
+  set_time_limit(120s)
+
+  // Drips land on every eighth beat, and the pan tips on every 160th.
+  tab = open_tab("/?attic=60-major-h0.8.6-p1.0.0.tin.20.100.down")
+  tab.click("Let it rain")
+  wait(599.5s)
+  tab.click("Pause")
+  tab.type("Beats in view", "512 beats")
+  expect tab.attribute(css(".lane svg"), "viewBox") == "512 0 512 20"
+  expect tab.attribute(css(".spills"), "d") == "M640 5V5M800 5V5M960 5V5"
+  expect (tab.attribute(css(".level"), "d") else "").starts_with("M600 20H600V8.8H608V8.0")
+
+  // The middle is beat 768. The pan holds 15 drops, and 21 more will have come by then.
+  tab.click(css(".lane svg"))
+  tab.click("Use size 36")
+  expect tab.attribute(css(".spills"), "d") == "M768 5V5"
 }
