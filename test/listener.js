@@ -31,6 +31,12 @@
     }
   };
 
+  const stopTimes = new Map();
+  OscillatorNode.prototype.stop = function (time) {
+    stopTimes.set(this, time);
+    AudioScheduledSourceNode.prototype.stop.call(this, time);
+  };
+
   function moveClockTo(time) {
     if (time <= now) return;
     if (audio?.state === "running") audio.currentTime += (time - now) / 1000;
@@ -87,7 +93,8 @@
     },
   };
 
-  // Returns the samples for each ear, in base64, from when the page made its AudioContext.
+  // Returns the samples for each ear, in base64, from when the page made its AudioContext. It also
+  // counts the tones that are still sounding after the last step.
   window.record = async (script) => {
     for (const [name, ...values] of script) {
       await steps[name](...values);
@@ -95,9 +102,12 @@
     }
 
     const buffer = await audio.startRendering();
-    return [0, 1].map((ear) => {
+    const ears = [0, 1].map((ear) => {
       const bytes = new Uint8Array(buffer.getChannelData(ear).buffer);
       return btoa(Array.from(bytes, (byte) => String.fromCharCode(byte)).join(""));
     });
+
+    const unfinished = [...stopTimes.values()].filter((time) => time > audio.currentTime);
+    return { ears, tonesAtEnd: unfinished.length };
   };
 }

@@ -4,6 +4,7 @@ export const sampleRate = 44100;
 const noteNames = ["C", "C♯", "D", "E♭", "E", "F", "F♯", "G", "G♯", "A", "B♭", "B"];
 const pitches = Array.from({ length: 80 }, (_, i) => 36 + i);
 const nameOf = (pitch) => `${noteNames[pitch % 12]}${Math.floor(pitch / 12) - 1}`;
+const pitchOf = (note) => pitches.find((pitch) => nameOf(pitch) === note);
 const energy = (samples) => samples.reduce((sum, sample) => sum + sample * sample, 0);
 
 export class Recording {
@@ -29,8 +30,7 @@ export class Recording {
 
   // The amplitude of one note, such as "F♯4", through a Hann window.
   strengthOf(note) {
-    const pitch = pitches.find((it) => nameOf(it) === note);
-    const turn = (2 * Math.PI * 440 * 2 ** ((pitch - 69) / 12)) / sampleRate;
+    const turn = (2 * Math.PI * 440 * 2 ** ((pitchOf(note) - 69) / 12)) / sampleRate;
     const [left, right] = this.ears;
     let [x, y] = [0, 0];
     for (let i = 0; i < left.length; i++) {
@@ -43,8 +43,9 @@ export class Recording {
   }
 
   // The `count` strongest notes, from low to high.
-  notes(count) {
-    const heard = pitches.map((pitch) => ({ pitch, strength: this.strengthOf(nameOf(pitch)) }));
+  notes(count, { above = "C2" } = {}) {
+    const sought = pitches.filter((pitch) => pitch > pitchOf(above));
+    const heard = sought.map((pitch) => ({ pitch, strength: this.strengthOf(nameOf(pitch)) }));
     const strongest = heard.sort((a, b) => b.strength - a.strength).slice(0, count);
     return strongest.sort((a, b) => a.pitch - b.pitch).map(({ pitch }) => nameOf(pitch));
   }

@@ -21,9 +21,9 @@ async function record({ piece, seconds }, ...steps) {
     `window.recording = ${JSON.stringify({ seconds, sampleRate })};\n${listener}`,
   );
 
-  const ears = await tab.run(`record(${JSON.stringify(steps)})`).finally(tab.close);
+  const { ears, tonesAtEnd } = await tab.run(`record(${JSON.stringify(steps)})`).finally(tab.close);
   const samples = (ear) => new Float32Array(new Uint8Array(Buffer.from(ear, "base64")).buffer);
-  return new Recording(ears.map(samples));
+  return Object.assign(new Recording(ears.map(samples)), { tonesAtEnd });
 }
 
 function assertBetween(low, value, high) {
@@ -31,6 +31,7 @@ function assertBetween(low, value, high) {
 }
 
 const play = ["click", "Let it rain"];
+const pause = ["click", "Pause"];
 const tap = (column) => ["click", `Pan 1 on shelf 1, column ${column}`];
 
 test("the first piece can be heard, and doesn't clip", async () => {
@@ -53,7 +54,8 @@ test("each metal rings on its pan's note, with an overtone of its own, and dies 
     const piece = `60-major-p1.0.4.${metal}.${size}.100.down`;
 
     // The page's very first note is softer, since the limiter and the volume are still fading in.
-    const heard = (await record({ piece, seconds: 12 }, tap(5), ["wait", 6], tap(5))).between(6, 12);
+    const twoTaps = await record({ piece, seconds: 12 }, tap(5), ["wait", 6], tap(5));
+    const heard = twoTaps.between(6, 12);
     assert.deepEqual(heard.between(0.1, 0.3).notes(1), ["A4"]);
     const early = heard.between(0.08, 0.115);
     for (const [, , other] of metals.filter(([name]) => name !== metal)) {
@@ -82,7 +84,76 @@ test("the volume works whether it's set before the first sound or after", async 
 });
 
 test("the rain is heard softly until it's paused", async () => {
-  const heard = await record({ piece: "60-major", seconds: 10 }, play, ["wait", 6], ["click", "Pause"]);
+  const heard = await record({ piece: "60-major", seconds: 10 }, play, ["wait", 6], pause);
   assertBetween(0.005, heard.between(5, 6).peak, 0.05);
   assertBetween(0, heard.between(9, 10).peak, 0.0001);
+});
+
+// Beat 1 is sounded 0.06 s after the click. The pieces below are at 60 beats a minute.
+const timeOf = (beat) => beat - 1 + 0.06;
+const noRain = ["slide", "Rain", 0];
+
+// From beat 2, a drip lands on every beat in a tin pan, which stands over an iron one.
+const steadyDrips = "60-major-h4.1.0-p1.0.4.tin.8.100.left-p2.1.4.iron.64.100.down";
+
+function assertStruckAt(heard, time) {
+  assertBetween(0.05, heard.between(time - 0.05, time + 0.1).onset, 0.06);
+}
+
+test("drips ring the upper pan on the beat despite late timers, and its note sinks", async () => {
+  const heard = await record({ piece: steadyDrips, seconds: 8 }, noRain, play, ["wait", 8]);
+  assert.equal(heard.between(0, 1).peak, 0);
+  ["F♯6", "E6", "E6", "D6", "D6", "B5", "B5"].forEach((note, i) => {
+    const time = timeOf(2 + i);
+    assertStruckAt(heard, time);
+    assert.deepEqual(heard.between(time + 0.1, time + 0.3).notes(1), [note]);
+  });
+});
+
+test("the beats that a stall missed aren't rushed through", async () => {
+  const steps = [noRain, play, ["wait", 1.5], ["stall", 4], ["wait", 2]];
+  const heard = await record({ piece: steadyDrips, seconds: 7 }, ...steps);
+  assertStruckAt(heard, 5.56);
+  assert.deepEqual(heard.between(5.65, 5.85).notes(1), ["E6"]);
+  assertBetween(0, heard.between(5.65, 5.85).strengthOf("D6"), 0.001);
+});
+
+test("sound comes back after the browser stops it, without the missed beats", async () => {
+  const steps = [["wait", 1.5], ["holdSound"], ["wait", 4], ["releaseSound"], ["wait", 2]];
+  const heard = await record({ piece: steadyDrips, seconds: 3 }, noRain, play, ...steps);
+  assert.deepEqual(heard.between(1.65, 1.85).notes(1), ["B5"]);
+  for (const missed of ["E6", "D6"]) {
+    assertBetween(0, heard.between(1.65, 1.85).strengthOf(missed), 0.001);
+  }
+});
+
+test("a splash plays a run and a chord, which lasts until the next one takes over", async () => {
+  // Four drops land in pan 2 on beat 9, which bends it from E6 to D6. On beat 17 it goes on to B5.
+  const piece = "60-major-h4.2.0-p1.0.4.tin.4.100.down-p2.1.4.tin.16.100.down";
+  const heard = await record({ piece, seconds: 21 }, noRain, play, ["wait", 17], pause);
+  const after = (beat, seconds) => heard.between(timeOf(beat) + 0.1, timeOf(beat) + 0.1 + seconds);
+  assert.deepEqual(after(9, 0.2).notes(1, { above: "E5" }), ["E6"]);
+  assert.deepEqual(after(9.5, 0.2).notes(1, { above: "E5" }), ["D6"]);
+  assert.deepEqual(after(11, 0.8).notes(3), ["D3", "A3", "F♯4"]);
+  assert.deepEqual(after(20, 0.8).notes(3), ["B3", "F♯4", "E5"]);
+  assertBetween(0, after(20, 0.8).strengthOf("D3"), 0.0001);
+});
+
+test("a spill is heard hitting the floor", async () => {
+  // The pan tips on beat 18, and its two drops reach the floor on beat 22.
+  const piece = "60-major-h4.16.0-p1.0.4.tin.4.50.down";
+  const heard = await record({ piece, seconds: 22 }, noRain, play, ["wait", 22]);
+  assertBetween(0, heard.between(20.5, 21).peak, 0.0001);
+  assertBetween(0.02, heard.between(21, 22).peak, 0.2);
+});
+
+test("a crowded attic doesn't clip at full volume, and old notes are cut short", async () => {
+  let piece = "300-major";
+  for (let column = 0; column < 9; column++) piece += `-h${column}.1.0`;
+  for (let i = 0; i < 36; i++) piece += `-p${i + 1}.${i % 4}.${Math.floor(i / 4)}.iron.4.10.down`;
+  const heard = await record({ piece, seconds: 3 }, ["slide", "Volume", 100], play, ["wait", 2.99]);
+  assertBetween(0.3, heard.peak, 1);
+
+  // That's four tones for each note of two beats. Left to ring, there would be over a thousand.
+  assertBetween(36, heard.tonesAtEnd, 4 * 36 * 2);
 });
