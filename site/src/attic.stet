@@ -66,6 +66,22 @@ spec fn Attic.has_no_drip_under_a_pan(self) -> Bool {
   every fall in @falling { not is_drip_under_a_pan(fall, @layout) }
 }
 
+spec fn landed_in(number: PanNumber, strikes: [Strike]) -> Int {
+  strikes.sum(strike => if strike.pan == number { strike.fall.drops } else { 0 })
+}
+
+// A pan that had `water` has either kept it all, or tipped and been emptied.
+spec fn has_settled(number: PanNumber, pan: Pan, water: Int, kept: Int, spills: [Spill]) -> Bool {
+  if water < pan.limit() { return kept == water }
+  kept == 0 and any spill in spills { spill.pan == number }
+}
+
+spec fn has_passed_on(fall: Fall, layout: Layout, falling: [Fall]) -> Bool {
+  fall.level == floor_level
+    or fall.target(layout) is not none
+    or falling.has(Fall { ..fall, level: fall.level + 1 })
+}
+
 // Plays the next beat.
 pub fn Attic.advance(edit self) -> ignorable Report {
   claim @beat == old @beat + 1 and identical(@layout, old @layout)
@@ -94,6 +110,34 @@ pub fn Attic.advance(edit self) -> ignorable Report {
 
   claim every number, pan in @layout.pans { @water_in(number) < pan.limit() }
 
+  // A pan keeps what lands in it until that reaches its tipping point, and then spills all of it.
+  claim every number, pan in @layout.pans {
+    water = (old self).water_in(number) + landed_in(number, result.strikes)
+    has_settled(number, pan, water, @water_in(number), result.spills)
+  }
+
+  claim every spill in result.spills {
+    spill.drops == (old self).water_in(spill.pan) + landed_in(spill.pan, result.strikes)
+  }
+
+  // The floor gets just the water that has fallen past every shelf.
+  claim result.misses == (old @falling).filter(fall => fall.level == floor_level)
+  claim @on_floor == old @on_floor + result.misses.sum(fall => fall.drops)
+
+  // Water that met nothing is one shelf lower in its column. Each spill and drip has started down.
+  claim every fall in old @falling { has_passed_on(fall, @layout, @falling) }
+
+  claim every spill in result.spills {
+    @layout.pans.get(spill.pan) is some(pan)
+      and @falling.has(fall_from(pan, pan.spill_column(), spill.drops))
+  }
+
+  claim every column, hole in @layout.holes {
+    if hole.drips_on(@beat) {
+      @falling.has(Fall { column, level: 0, drops: 1, source: :roof })
+    }
+  }
+
   @beat += 1
   var report = @land()
   report.spills = @tip()
@@ -111,6 +155,13 @@ pub fn Fall.target(self, layout: Layout) -> PanNumber? {
 }
 
 fn Attic.land(edit self) -> Report {
+  claim every number, _ in @layout.pans {
+    @water_in(number) == (old self).water_in(number) + landed_in(number, result.strikes)
+  }
+
+  claim result.misses == (old @falling).filter(fall => fall.level == floor_level)
+  claim every fall in old @falling { has_passed_on(fall, @layout, @falling) }
+
   var report = Report {}, passing = List<Fall>()
   for at, fall in @falling {
     invariant @leaked
@@ -118,6 +169,12 @@ fn Attic.land(edit self) -> Report {
         + passing.sum(it => it.drops)
         + @held.values().sum()
         + @on_floor
+
+    invariant every number, _ in @layout.pans {
+      (@held.get(number) else 0) == (old self).water_in(number) + landed_in(number, report.strikes)
+    }
+
+    invariant every earlier in @falling[..at] { has_passed_on(earlier, @layout, passing) }
 
     if fall.target(@layout) is some(pan) {
       @held.get_or_insert(pan, 0) += fall.drops
@@ -135,8 +192,23 @@ fn Attic.land(edit self) -> Report {
 }
 
 fn Attic.tip(edit self) -> List<Spill> {
+  claim @falling.starts_with(old @falling)
+  claim every spill in result { spill.drops == (old self).water_in(spill.pan) }
+  claim every number, pan in @layout.pans {
+    has_settled(number, pan, (old self).water_in(number), @water_in(number), result)
+  }
+
   var spills = List<Spill>()
   for number, pan in @layout.pans {
+    invariant every other, it in @layout.pans {
+      water = (old self).water_in(other)
+      if _rest.has(other) {
+        @water_in(other) == water
+      } else {
+        has_settled(other, it, water, @water_in(other), spills)
+      }
+    }
+
     drops = @held.get(number) else continue
     if drops < pan.limit() { continue }
     @held[number] = 0
@@ -148,6 +220,11 @@ fn Attic.tip(edit self) -> List<Spill> {
 }
 
 fn Attic.leak(edit self) {
+  claim @falling.starts_with(old @falling)
+  claim every column, hole in @layout.holes {
+    if hole.drips_on(@beat) { @falling.has(drip_from(column)) }
+  }
+
   for column, hole in @layout.holes {
     if not hole.drips_on(@beat) { continue }
     @leaked += 1
@@ -158,6 +235,8 @@ fn Attic.leak(edit self) {
 pub fn drip_from(column: Column) -> Fall { Fall { column, level: 0, drops: 1, source: :roof } }
 
 pub fn fall_from(pan: Pan, column: Column, drops: Drops) -> Fall {
+  claim result.column == column and result.level == pan.spot.shelf + 1 and result.drops == drops
+
   Fall { column, level: pan.spot.shelf + 1, drops, source: :pan(pan.spot) }
 }
 

@@ -20,6 +20,12 @@ pub data Hole { gap: Gap = 4, delay: Delay = 0 } where delay < gap
 
 pub fn Hole.drips_on(self, beat: Int) -> Bool { beat >= 1 and (beat - 1) % @gap == @delay }
 
+// A hole drips just once in its first `gap` beats, and then repeats itself.
+pub proof fn drips_are_steady(hole: Hole, beat: Int) {
+  claim hole.drips_on(beat)
+    == if beat <= hole.gap { beat == hole.delay + 1 } else { hole.drips_on(beat - hole.gap) }
+}
+
 pub fn Hole.with_gap(self, gap: Gap) -> Hole { Hole { gap, delay: min(@delay, gap - 1) } }
 
 pub table Metal | label: Str {
