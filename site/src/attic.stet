@@ -247,6 +247,12 @@ pub fn Attic.rearrange(edit self, layout: Layout) {
   claim @leaked == old @leaked and @on_floor == old @on_floor
   claim every number, _ in layout.pans { @water_in(number) == (old self).water_in(number) }
 
+  // Water in the air stays where it is, and more joins it only if a pan is taken away.
+  claim @falling.starts_with(old @falling)
+  claim if every number, _ in old @layout.pans { layout.pans.has(number) } {
+    @falling == old @falling
+  }
+
   for number, pan in @layout.pans {
     invariant every kept, _ in @held { layout.pans.has(kept) or _rest.has(kept) }
     invariant every kept, _ in layout.pans { @held.get(kept) == (old @held).get(kept) }

@@ -92,6 +92,16 @@ pub fn Layout.pan_at(self, spot: Spot) -> PanNumber? {
 
 // The pan that water meets first, as it falls down a column from just above this shelf.
 pub fn Layout.first_pan_in(self, column: Column, from_shelf: Int) -> PanNumber? {
+  claim if result is some(number) {
+    @pans.get(number) is some(pan) and pan.spot.column == column and pan.spot.shelf >= from_shelf
+  }
+
+  claim every _, pan in @pans {
+    if pan.spot.column == column and pan.spot.shelf >= from_shelf {
+      result is some(number) and @pans[number].spot.shelf <= pan.spot.shelf
+    }
+  }
+
   for shelf in from_shelf..shelf_count {
     if @pan_at(Spot { shelf, column }) is some(number) { return number }
   }

@@ -40,6 +40,9 @@ pub fn has_item(layout: Layout, item: Item) -> Bool {
 
 // Pokes a hole or sets out a pan. Returns none if the place is taken.
 pub fn add_item(edit layout: Layout, place: Place) -> Item? {
+  claim every number, pan in old layout.pans { layout.pans.get(number) == pan }
+  claim every column, hole in old layout.holes { layout.holes.get(column) == hole }
+
   if item_at(layout, place) is not none { return none }
   match place {
     :roof(column) => layout.holes[column] = Hole {}
@@ -57,6 +60,17 @@ pub fn can_move(layout: Layout, from: Place, to: Place) -> Bool {
 
 // Returns what was moved, as it's now known.
 pub fn move_item(edit layout: Layout, from: Place, to: Place) -> Item? {
+  // Every pan keeps its number, and so its water. Only the moved one changes, and just in its spot.
+  claim every number, pan in old layout.pans {
+    spot = if result == :pan(number) and to is :shelf(goal) { goal } else { pan.spot }
+    layout.pans.get(number) == Pan { ..pan, spot }
+  }
+
+  // A moved hole keeps its rhythm.
+  claim if result is not none and (from, to) is (:roof(before), :roof(after)) {
+    layout.holes.get(after) == (old layout.holes).get(before) and not layout.holes.has(before)
+  }
+
   if not can_move(layout, from, to) { return none }
   match (try item_at(layout, from), to) {
     (:hole(before), :roof(after)) => layout.holes[after] = try layout.holes.swap_remove(before)
@@ -68,6 +82,15 @@ pub fn move_item(edit layout: Layout, from: Place, to: Place) -> Item? {
 }
 
 pub fn remove_item(edit layout: Layout, item: Item) {
+  claim not has_item(layout, item)
+  claim every number, pan in old layout.pans {
+    item == :pan(number) or layout.pans.get(number) == pan
+  }
+
+  claim every column, hole in old layout.holes {
+    item == :hole(column) or layout.holes.get(column) == hole
+  }
+
   match item {
     :hole(column) => _ = layout.holes.swap_remove(column)
     :pan(number) => layout.remove_pan(number)

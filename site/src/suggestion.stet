@@ -9,7 +9,9 @@ pub const horizon = 512
 
 // The attic as it would be if this pan were swapped now for one of another size.
 pub fn resized(attic: Attic, number: PanNumber, size: PanSize) -> Attic {
-  claim result.beat == attic.beat
+  claim result.beat == attic.beat and result.falling == attic.falling
+  claim identical(result.layout.holes, attic.layout.holes)
+  claim every other, _ in result.layout.pans { attic.layout.pans.has(other) }
   claim every other, pan in attic.layout.pans {
     result.layout.pans.get(other) == (if other == number { Pan { ..pan, size } } else { pan })
       and result.water_in(other) == attic.water_in(other)
