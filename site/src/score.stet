@@ -10,8 +10,28 @@ pub data Sound { voice: Voice, column: Column, loudness: F64 = 1.0, beats_late: 
 
 const longest_fill = 6
 
+spec fn is_ring_of(sound: Sound, pan: Pan?) -> Bool {
+  sound.voice is :ring(metal, _) and pan?.metal == metal and pan?.spot.column == sound.column
+}
+
+spec fn is_heard(strike: Strike, attic: Attic, sounds: [Sound]) -> Bool {
+  any sound in sounds { is_ring_of(sound, attic.layout.pans.get(strike.pan)) }
+}
+
 // `attic` is as the reported beat left it.
 pub fn sounds_of(report: Report, attic: Attic, tuning: Tuning) -> List<Sound> {
+  // Every pan that's struck rings, and nothing else does.
+  claim every strike in report.strikes { is_heard(strike, attic, result) }
+  claim every sound in result {
+    sound.voice is not :ring(_, _)
+      or any strike in report.strikes { is_ring_of(sound, attic.layout.pans.get(strike.pan)) }
+  }
+
+  // With no splash, there's just one ring for each drip.
+  claim if report.strikes.all(strike => strike.fall.source is :roof) {
+    result.count(sound => sound.voice is not :slosh) == report.strikes.size
+  }
+
   // When several splashes land together, the largest leads and the others just ring their pans.
   splashes = report.strikes.filter(strike => strike.fall.source is not :roof)
   largest = splashes.max_by(strike => strike.fall.drops)
@@ -20,6 +40,9 @@ pub fn sounds_of(report: Report, attic: Attic, tuning: Tuning) -> List<Sound> {
   leader = report.strikes.find_where(strike => largest == strike)
   var sounds = List<Sound>()
   for at, strike in report.strikes {
+    invariant every earlier in report.strikes[..at] { is_heard(earlier, attic, sounds) }
+    invariant if leader is none { sounds.count(sound => sound.voice is not :slosh) == at }
+
     pan = attic.layout.pans[strike.pan]
     step = tuning.step_of(pan, water_when_struck(strike, report, attic))
     if leader == at {
