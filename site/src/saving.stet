@@ -8,12 +8,17 @@ import ./studio
 
 live saved = storage.slot("attic", "", on.outside_change: follow_other_tab())
 
+// Whether this tab shows a link's piece, which hasn't been changed. The address can't tell, since
+// a damaged link stays there, and so does one that couldn't be copied.
+var is_visiting = false
+
 task keep_saved {
   if decode(@saved.value) is some(own) { studio.restore(own) }
   if router.query("attic") is some(code) { open_link(code) }
   loop {
     seen = copy studio.piece
     await until studio.piece != seen
+    @is_visiting = false
     if decode(@saved.value) != studio.piece { @saved.set(encode(studio.piece)) }
 
     // A reload should now bring back the change, and not the link's piece.
@@ -25,6 +30,7 @@ task keep_saved {
 fn open_link(code: Str) {
   if decode(code) is some(shared) {
     studio.open(shared)
+    @is_visiting = true
     toasts.show("This attic came from a link. Undo goes back to yours.")
   } else {
     toasts.show("That link is damaged, so this is your own attic.", kind: :warning)
@@ -33,7 +39,7 @@ fn open_link(code: Str) {
 
 fn follow_other_tab() {
   own = decode(@saved.value) else return
-  if router.query("attic") is none { studio.restore(own) } else { studio.let_undo_return_to(own) }
+  if @is_visiting { studio.let_undo_return_to(own) } else { studio.restore(own) }
 }
 
 pub action copy_link() {

@@ -56,3 +56,18 @@ test "a damaged link or save gives the usual attic" {
   tab.reload()
   expect tab.count(css(".pan")) == 8
 }
+
+test "a tab that a damaged link opened follows other tabs, and doesn't erase their work" {
+  visitor = open_tab("/?attic=90-minor-h5.4")
+  other = open_tab("/")
+  other.click("Poke a hole over column 1")
+  visitor.click("Poke a hole over column 9")
+  expect other.count(css(".hole")) == 6
+}
+
+test "once a link's attic is changed, its tab follows the others" {
+  visitor = open_tab(link)
+  visitor.click("Poke a hole over column 1")
+  open_tab("/").click("Poke a hole over column 2")
+  expect visitor.count(css(".hole")) == 3
+}
