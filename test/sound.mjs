@@ -67,6 +67,20 @@ test("each metal rings on its pan's note, with an overtone of its own, and dies 
   }
 });
 
+test("a note rings on under the next one", async () => {
+  const piece = "60-major-p1.0.4.brass.52.100.down-p2.1.4.tin.4.100.down";
+  const next = ["click", "Pan 2 on shelf 2, column 5"];
+  const alone = await record({ piece, seconds: 1 }, tap(5));
+  const followed = await record({ piece, seconds: 1 }, tap(5), ["wait", 0.3], next);
+  const [before, after] = [alone, followed].map((it) => it.between(0.5, 0.7).strengthOf("A4"));
+  assertBetween(0.95, after / before, 1.05);
+});
+
+test("the room echoes after a note has ended", async () => {
+  const heard = await record({ piece: "60-major-p1.0.4.tin.64.100.down", seconds: 2 }, tap(5));
+  assertBetween(0.0005, heard.between(1, 2).peak, 0.02);
+});
+
 test("a pan is heard from its own side of the room", async () => {
   // The echo is made of noise, so it favors one ear a little at any one pitch.
   for (const [column, low, high] of [[1, 0, 0.2], [5, 0.3, 0.7], [9, 0.8, 1]]) {

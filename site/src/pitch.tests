@@ -1,4 +1,5 @@
 import ./helpers { pan_on }
+import ./layout { PanSize }
 
 fn pitch_of(tuning: Tuning, pan: Pan, water: Int) -> F64 {
   tuning.pitch_at(tuning.step_of(pan, water))
@@ -25,4 +26,16 @@ test "water never raises a note, and every note can be heard" (
   pitch = pitch_of(tuning, pan, water)
   expect pitch_of(tuning, pan, Int(water) + 1) <= pitch
   expect 80.0 < hertz(pitch) < 2000.0
+}
+
+test "each tuning has its own five notes" {
+  (tuning, notes) = each(
+    (Tuning.major, "D4 E4 F♯4 A4 B4 D5"),
+    (Tuning.minor, "D4 F4 G4 A4 C5 D5"),
+    (Tuning.hirajoshi, "D4 E4 F4 A4 B♭4 D5"),
+    (Tuning.lydian, "D4 F♯4 G♯4 A4 C♯5 D5"),
+  )
+
+  sizes: List<PanSize> = [58, 52, 46, 40, 34, 28]
+  expect sizes.map(size => tuning.note_of(pan_on(0, 0, size), 0)).join(" ") == notes
 }

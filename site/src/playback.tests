@@ -1,5 +1,5 @@
 import test_tabs { open_tab, wait }
-import ./page_helpers { FakeSpeaker }
+import ./page_helpers { FakeSpeaker, play_beats }
 import ./score { Voice }
 
 with test_tabs, Speaker = FakeSpeaker {}
@@ -49,4 +49,16 @@ test "another tuning changes the notes that are heard" {
 
   // Pan 4 is on the second step of the scale, which goes from E to F.
   expect Speaker.play_beat.calls[3].args.sounds.any(sound => sound.voice == :ring(:brass, 77.0))
+}
+
+test "a pan is sounded with its water, when it's clicked or gets another voice or note" {
+  tab = open_tab("/?attic=60-major-h0.1.0-p1.0.0.copper.8.100.down")
+  play_beats(tab, 5)
+  tab.click("Pan 1 on shelf 1, column 1")
+  tab.click("Left")
+  tab.click("Brass")
+  tab.type("Tipping point", "90")
+  tab.type("Size", "64")
+  expected: List<Voice> = [:ring(:copper, 76.0), :ring(:brass, 81.0), :ring(:brass, 64.0)]
+  expect Speaker.play_now.calls.map(call => call.args.sound.voice) == expected
 }

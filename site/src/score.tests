@@ -95,3 +95,12 @@ test "a spill sloshes as it leaves its pan, and again where it hits the floor" {
   expect sounds_on(17, layout).filter(it => it.voice is :slosh).map(it => it.column) == [4]
   expect sounds_on(18, layout) == [Sound { voice: :slosh, column: 5, loudness: 0.4 }]
 }
+
+test "of several spills at once, the largest is the one that sloshes" {
+  holes: List<(Column, Hole)> = [(1, Hole { gap: 3 }), (4, Hole { gap: 1 }), (7, Hole { gap: 2 })]
+  layout = layout_of(holes, [pan_on(0, 1, 5), pan_on(0, 4, 13), pan_on(0, 7, 7)])
+
+  // All three tip on beat 14, and their water reaches the floor on beat 18.
+  sloshes = sounds_on(each(14, 18), layout).filter(it => it.voice is :slosh)
+  expect sloshes.map(it => it.column) == [4]
+}
