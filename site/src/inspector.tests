@@ -48,3 +48,16 @@ test "a pan's settings change its notes, its limit and where it spills" {
   tab.click("Take it away")
   expect tab.is_visible("Put a pan on shelf 1, column 4")
 }
+
+test "each slider covers its setting's range, and no more" {
+  tab = open_tab("/")
+  for (item, slider, low, high) in [
+    ("Hole over column 2", "Starting on", "1", "4"),
+    ("Hole over column 2", "Drips every", "1", "16"),
+    ("Select pan 1", "Size", "4", "64"),
+    ("Select pan 1", "Tipping point", "10", "100"),
+  ] {
+    tab.click(item)
+    expect tab.attribute(slider, "min") == low and tab.attribute(slider, "max") == high
+  }
+}

@@ -58,3 +58,25 @@ test "the water of a pan that's taken away is counted all the way to the floor" 
   for _ in 0..4 { tab.click("Play one beat") }
   expect tab.texts(css(".tally dd")) == ["8", "2", "5", "1"]
 }
+
+test "each arrow carries a pan its own way, and selects it" {
+  tab = open_tab("/")
+  tab.focus(first_pan)
+  for (key, shelf, column) in [("left", 1, 1), ("down", 2, 1), ("right", 2, 2), ("up", 1, 2)] {
+    tab.press("shift+{key}")
+    expect tab.attribute("Pan 1 on shelf {shelf}, column {column}", "aria-current") == "true"
+  }
+}
+
+test "a finger drags a pan, whatever a second finger does, unless it's interrupted" {
+  is_interrupted = each(false, true)
+  tab = open_tab("/")
+  tab.finger_down(first_pan, 20, 20)
+  tab.finger_move("Put a pan on shelf 2, column 1", 20, 20)
+  tab.finger_down("Put a pan on shelf 4, column 9", 20, 20, finger: 2)
+  tab.finger_up(finger: 2)
+  expect tab.count(css(".target")) == 1
+  if is_interrupted { tab.cancel_touch() } else { tab.finger_up() }
+  expect tab.is_visible(if is_interrupted { first_pan } else { "Pan 1 on shelf 2, column 1" })
+  expect tab.count(css(".target")) == 0 and tab.count(css(".pan")) == 8
+}

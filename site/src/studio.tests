@@ -154,3 +154,24 @@ test "a pan that Undo brings back is empty, since its water has fallen" {
   expect tab.is_visible(lower_pan)
   expect tab.texts(css(".tally dd")) == ["15", "11", "1", "3"]
 }
+
+test "selecting isn't a change to undo, but a slider's move after an Undo is" {
+  tab = open_tab("/")
+  tab.click("Pan 2 on shelf 1, column 4")
+  expect tab.is_disabled("Undo")
+  for size in ["9", "10"] {
+    tab.type("Size", size)
+    tab.click("Undo")
+    expect tab.value("Size") == "8"
+  }
+}
+
+test "another attic opens with nothing selected, ringing or tipping" {
+  tab = open_wet_attic()
+  tab.click("Select pan 1")
+  leftovers = [css(".route"), css(".ring"), css(".tipping")]
+  expect leftovers.map(it => tab.count(it)) == [1, 2, 1]
+  tab.click("Attics")
+  tab.click("The staircase")
+  expect leftovers.map(it => tab.count(it)) == [0, 0, 0]
+}
