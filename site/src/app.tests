@@ -29,6 +29,15 @@ test "the tally and the picture show every drop" {
   expect tab.count(css(".drop")) == 0 and tab.is_visible("Beat 0")
 }
 
+test "the puddle shows only the water that has reached the floor" {
+  tab = open_tab("/?attic=60-major-h0.1.0")
+  for _ in 0..5 { tab.click("Play one beat") }
+  expect tab.attribute(css(".puddle"), "rx") == "0"
+  tab.click("Play one beat")
+  expect tab.attribute(css(".puddle"), "rx") == "23"
+  expect tab.texts(css(".tally div")) == ["drops in 6", "falling 5", "in pans 0", "on the floor 1"]
+}
+
 test "a pan's water rises, and its note falls" {
   tab = open_tab("/")
   expect tab.texts(css("[data-pan='2'] .note")) == ["D6"]

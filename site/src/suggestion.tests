@@ -48,3 +48,23 @@ test "a size is found whenever there is one" (
     expect reachable_beats(attic, number, 24).has(beat) == is_possible
   }
 }
+
+test "late in a piece, a size is found for every beat that has one, up to the horizon" {
+  set_time_limit(120s)
+  attic = attic_after(700, cascade())
+  for number, _ in attic.layout.pans {
+    var possible = Set<Int>()
+    for size in 4..=64 {
+      var future = resized(attic, number, size)
+      for beat in 701..=1212 {
+        if future.advance().spills.any(spill => spill.pan == number) { possible.add(beat) }
+      }
+    }
+
+    reachable = reachable_beats(attic, number, 512)
+    for beat in 700..=1213 {
+      expect reachable.has(beat) == possible.has(beat)
+      expect (suggest_size(attic, number, beat) is not none) == possible.has(beat)
+    }
+  }
+}

@@ -56,3 +56,12 @@ test "late in a piece, the timeline still shows the spills, and a click on it ge
   tab.click("Use size 36")
   expect tab.attribute(css(".spills"), "d") == "M768 5V5"
 }
+
+test "a lane names its next spill even if that's out of view, and takes a click on any beat" {
+  tab = open_tab("/?attic=60-major-h0.16.0-p1.0.0.tin.7.100.down-p2.1.0.tin.28.100.down")
+  expect tab.texts(css(".lane .next")) == ["beat 98", "beat 435"]
+
+  // Only beat 99 can be reached, which is too far from the middle for the click to mean that.
+  tab.click(css("[data-lane='2'] svg"))
+  expect tab.texts(css(".advice p")) == ["Found no size that tips on beat 64."]
+}
