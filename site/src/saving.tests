@@ -1,4 +1,4 @@
-import test_tabs { css, open_tab }
+import test_tabs { BrowserTab, css, open_tab, role }
 
 with test_tabs
 
@@ -70,4 +70,45 @@ test "once a link's attic is changed, its tab follows the others" {
   visitor.click("Poke a hole over column 1")
   open_tab("/").click("Poke a hole over column 2")
   expect visitor.count(css(".hole")) == 3
+}
+
+fn pick_attic(tab: BrowserTab, label: Str) {
+  tab.click("Attics")
+  tab.click(label)
+}
+
+fn code_shown(tab: BrowserTab) -> Text {
+  tab.click("Copy a link")
+  (tab.copied() else "").cut('=').1 else panic("no link was copied")
+}
+
+// Every attic that the listener could get to on a later visit.
+fn codes_on_offer() -> List<Text> {
+  tab = open_tab("/")
+  var codes: List<Text> = [code_shown(tab)]
+  tab.click("Attics")
+  labels = tab.texts(role(:menuitem))
+  tab.press("escape")
+  for label in labels {
+    pick_attic(tab, label)
+    codes.push(code_shown(tab))
+  }
+
+  codes
+}
+
+test "listening to another attic doesn't lose the listener's own" {
+  tab = open_tab("/")
+  tab.click("Poke a hole over column 1")
+  own = code_shown(tab)
+  pick_attic(tab, "Downpour")
+  expect codes_on_offer().has(own)
+}
+
+test "changing a link's attic doesn't lose the listener's own" {
+  tab = open_tab("/")
+  tab.click("Poke a hole over column 1")
+  own = code_shown(tab)
+  open_tab(link).type("Tempo", "91")
+  expect codes_on_offer().has(own)
 }
