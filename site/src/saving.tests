@@ -112,3 +112,75 @@ test "changing a link's attic doesn't lose the listener's own" {
   open_tab(link).type("Tempo", "91")
   expect codes_on_offer().has(own)
 }
+
+type Address = plain | friends_link | own_link | damaged_link
+
+fn address_of(address: Address, own_code: Str) -> Text {
+  match address {
+    :plain => "/"
+    :friends_link => link
+    :own_link => "/?attic={own_code}"
+    :damaged_link => "/?attic=90-minor-h5.4"
+  }
+}
+
+type Step = change | pick(u8) | pick_and_undo | undo_and_redo | visit(Address) | reload
+
+// An attic that the listener has made may only be replaced by their own change to it.
+test "no way of moving between attics and tabs loses one that was made" (steps: [(Bool, Step); 8]) {
+  set_time_limit(120s)
+  tabs = [open_tab("/"), open_tab("/")]
+  tabs[0].type("Tempo", "99")
+  var made: List<Text> = [code_shown(tabs[0])]
+  for i, (is_second, step) in steps {
+    tab = tabs[if is_second { 1 } else { 0 }]
+    before = code_shown(tab)
+    match step {
+      :change => {
+        tab.type("Tempo", "{100 + i}")
+        made.retain(code => code != before)
+        made.push(code_shown(tab))
+      }
+      :pick(choice) => {
+        tab.click("Attics")
+        labels = tab.texts(role(:menuitem))
+        tab.click(labels[Int(choice) % labels.size])
+      }
+      :pick_and_undo => {
+        pick_attic(tab, "A bare attic")
+        if code_shown(tab) != before { tab.click("Undo") }
+      }
+      :undo_and_redo => if tab.is_enabled("Undo") {
+        tab.click("Undo")
+        tab.click("Redo")
+      }
+      :visit(address) => tab.visit(address_of(address, before))
+      :reload => tab.reload()
+    }
+  }
+
+  on_offer = codes_on_offer()
+  expect made.filter(code => not on_offer.has(code)).is_empty()
+}
+
+test "the listener's attic outlasts opening another when storage is full" {
+  tab = open_tab("/")
+  tab.click("Poke a hole over column 1")
+  own = code_shown(tab)
+  tab.set_storage_full(true)
+  pick_attic(tab, "A bare attic")
+  tab.type("Tempo", "91")
+  tab.set_storage_full(each(true, false))
+  tab.type("Tempo", "92")
+  expect codes_on_offer().has(own)
+}
+
+test "a save that this version can't read is kept for one that can" {
+  tab = open_tab("/")
+  tab.store(:local, "attic", `"90-dorian-h1.4.0"`)
+  tab.type("Tempo", "91")
+  saves = tab.stored_keys(:local).filter_map(key => tab.stored(:local, key))
+  expect saves.any(it => it.contains("90-dorian-h1.4.0"))
+  tab.reload()
+  expect tab.value("Tempo") == "91"
+}
