@@ -18,7 +18,10 @@ with Speaker = WebSpeaker {}
 // just when it loads, and when the listener starts over or opens another piece.
 claim never uses Attic.new except [studio.first_attic, studio.start_over]
 claim never uses studio.start_over except [studio.open, toolbar.StartOver, help.run_shortcut]
-claim never uses studio.open except [toolbar.AtticsMenu, saving.open_link]
+claim never uses saving.open except [toolbar.AtticsMenu, saving.open_link]
+
+// A piece that was opened in any other way would be saved over the listener's own.
+claim never uses studio.open except [saving.open]
 
 view Page() {
   <main class="dark" on.keydown={help.run_shortcut(event)}>

@@ -1,12 +1,23 @@
 // Keeps the listener's piece in the browser, and passes pieces around as links.
 import browser
+import json { Json }
 import router
 import storage
 import widgets/toasts
+import ./piece { Piece, Preset }
 import ./piece_code { decode, encode }
 import ./studio
 
+// The listener's pieces that others have been saved over, oldest first.
+data Earlier { codes: List<Text> = [] }
+Earlier is Json
+
 live saved = storage.slot("attic", "", on.outside_change: follow_other_tab())
+live earlier = storage.slot("earlier-attics", Earlier {})
+pub live earlier_pieces = @earlier.value.codes.filter_map(code => decode(code))
+
+// Whether another piece has been opened since this tab last saved.
+var has_opened_another = false
 
 // Whether this tab shows a link's piece, which hasn't been changed. The address can't tell, since
 // a damaged link stays there, and so does one that couldn't be copied.
@@ -19,17 +30,38 @@ task keep_saved {
     seen = copy studio.piece
     await until studio.piece != seen
     @is_visiting = false
-    if decode(@saved.value) != studio.piece { @saved.set(encode(studio.piece)) }
+    if decode(@saved.value) != studio.piece { save() }
 
     // A reload should now bring back the change, and not the link's piece.
     if router.query("attic") is not none { router.replace("?") }
   }
 }
 
+pub fn open(other: Piece) {
+  @has_opened_another = true
+  studio.open(other)
+}
+
+// Unless this piece is a change to the saved one, that one has to be put aside first.
+fn save() {
+  is_replacing = @has_opened_another or decode(@saved.value) is none
+  if is_replacing and not put_saved_aside() { return }
+  @has_opened_another = false
+  @saved.set(encode(studio.piece))
+}
+
+// Returns false if there was no room, which the slot tells the listener.
+fn put_saved_aside() -> Bool {
+  code = copy @saved.value
+  if code.is_empty() or Preset.all.any(preset => decode(code) == preset.piece()) { return true }
+  @earlier.change(it => if not it.codes.has(code) { it.codes.push(code) })
+  not @earlier.has_failed
+}
+
 // A link's piece isn't saved over the listener's own until it's changed.
 fn open_link(code: Str) {
   if decode(code) is some(shared) {
-    studio.open(shared)
+    open(shared)
     @is_visiting = true
     toasts.show("This attic came from a link. Undo goes back to yours.")
   } else {

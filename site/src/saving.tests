@@ -1,6 +1,9 @@
+import random
 import test_tabs { BrowserTab, css, open_tab, role }
+import ./page_helpers { FakeSpeaker }
+import ./speaker { Speaker }
 
-with test_tabs
+with test_tabs, Speaker = FakeSpeaker {}
 
 const link = "/?attic=90-minor-h5.4.3-p1.2.5.tin.24.50.left"
 
@@ -113,38 +116,38 @@ test "changing a link's attic doesn't lose the listener's own" {
   expect codes_on_offer().has(own)
 }
 
-type Address = plain | friends_link | own_link | damaged_link
-
-fn address_of(address: Address, own_code: Str) -> Text {
-  match address {
-    :plain => "/"
-    :friends_link => link
-    :own_link => "/?attic={own_code}"
-    :damaged_link => "/?attic=90-minor-h5.4"
-  }
-}
-
-type Step = change | pick(u8) | pick_and_undo | undo_and_redo | visit(Address) | reload
+type Step =
+  | change
+  | pick
+  | pick_and_undo
+  | undo_and_redo
+  | friends_link
+  | own_link
+  | damaged_link
+  | reload
 
 // An attic that the listener has made may only be replaced by their own change to it.
-test "no way of moving between attics and tabs loses one that was made" (steps: [(Bool, Step); 8]) {
+test "no way of moving between attics and tabs loses one that was made" {
   set_time_limit(120s)
+
+  // A session takes seconds, so there are fewer of them than a test's parameters would give.
+  var dice = random.new(each(0..12))
   tabs = [open_tab("/"), open_tab("/")]
   tabs[0].type("Tempo", "99")
   var made: List<Text> = [code_shown(tabs[0])]
-  for i, (is_second, step) in steps {
-    tab = tabs[if is_second { 1 } else { 0 }]
+  for i in 0..20 {
+    tab = tabs[dice.below(2)]
     before = code_shown(tab)
-    match step {
+    match Step.all[dice.below(Step.all.size)] {
       :change => {
         tab.type("Tempo", "{100 + i}")
         made.retain(code => code != before)
         made.push(code_shown(tab))
       }
-      :pick(choice) => {
+      :pick => {
         tab.click("Attics")
         labels = tab.texts(role(:menuitem))
-        tab.click(labels[Int(choice) % labels.size])
+        tab.click(labels[dice.below(labels.size)])
       }
       :pick_and_undo => {
         pick_attic(tab, "A bare attic")
@@ -154,7 +157,9 @@ test "no way of moving between attics and tabs loses one that was made" (steps: 
         tab.click("Undo")
         tab.click("Redo")
       }
-      :visit(address) => tab.visit(address_of(address, before))
+      :friends_link => tab.visit(link)
+      :own_link => tab.visit("/?attic={before}")
+      :damaged_link => tab.visit("/?attic=90-minor-h5.4")
       :reload => tab.reload()
     }
   }
@@ -183,4 +188,19 @@ test "a save that this version can't read is kept for one that can" {
   expect saves.any(it => it.contains("90-dorian-h1.4.0"))
   tab.reload()
   expect tab.value("Tempo") == "91"
+}
+
+test "the menu lists each of the listener's earlier attics once, and no ready-made one" {
+  tab = open_tab("/")
+  pick_attic(tab, "A bare attic")
+  for column in 1..=2 { tab.click("Poke a hole over column {column}") }
+  for label in ["Downpour", "Your attic 1: 2 holes, 0 pans", "A bare attic"] {
+    pick_attic(tab, label)
+  }
+
+  tab.click("Put a pan on shelf 1, column 1")
+  pick_attic(tab, "Downpour")
+  tab.click("Attics")
+  expect tab.texts(role(:menuitem))[5..]
+    == ["Your attic 1: 2 holes, 0 pans", "Your attic 2: 0 holes, 1 pan"]
 }

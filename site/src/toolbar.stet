@@ -1,7 +1,7 @@
 import icons { Icon }
 import widgets/menus
 import ./help
-import ./piece { Preset }
+import ./piece { Piece, Preset }
 import ./playback
 import ./saving
 import ./studio
@@ -78,7 +78,16 @@ view AtticsMenu() {
       "Attics"
     }
     for preset in Preset.all {
-      <menus.MenuItem on.click={studio.open(preset.piece())}>{preset.label}</menus.MenuItem>
+      <menus.MenuItem on.click={saving.open(preset.piece())}>{preset.label}</menus.MenuItem>
+    }
+    for i, earlier in saving.earlier_pieces key i {
+      <menus.MenuItem on.click={saving.open(earlier)}>"Your attic {i + 1}: {contents_of(earlier)}"</menus.MenuItem>
     }
   </menus.Menu>
+}
+
+fn contents_of(piece: Piece) -> Text {
+  holes = piece.layout.holes.size.with_noun("hole", "holes")
+  pans = piece.layout.pans.size.with_noun("pan", "pans")
+  "{holes}, {pans}"
 }
