@@ -204,3 +204,11 @@ test "the menu lists each of the listener's earlier attics once, and no ready-ma
   expect tab.texts(role(:menuitem))[5..]
     == ["Your attic 1: 2 holes, 0 pans", "Your attic 2: 0 holes, 1 pan"]
 }
+
+test "a link to the listener's own attic isn't taken for someone else's" {
+  tab = open_tab("/")
+  tab.click("Poke a hole over column 1")
+  visitor = open_tab("/?attic={code_shown(tab)}")
+  expect not visitor.is_visible("This attic came from a link. Undo goes back to yours.")
+  expect open_tab(link).is_visible("This attic came from a link. Undo goes back to yours.")
+}
