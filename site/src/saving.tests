@@ -212,3 +212,14 @@ test "a link to the listener's own attic isn't taken for someone else's" {
   expect not visitor.is_visible("This attic came from a link. Undo goes back to yours.")
   expect open_tab(link).is_visible("This attic came from a link. Undo goes back to yours.")
 }
+
+test "a tab that shows the listener's attic follows the others, however it came to show it" {
+  tab = open_tab("/")
+  if each(false, true) { tab.type("Tempo", "77") }
+  own = code_shown(tab)
+  other = open_tab(["/", "/?attic={own}", "/?attic=90-minor-h5.4", link][each(0..4)])
+  if code_shown(other) != own { other.click("Undo") }
+  tab.click("Poke a hole over column 1")
+  other.click("Poke a hole over column 9")
+  expect tab.count(css(".hole")) == 6 and code_shown(other) == code_shown(tab)
+}
