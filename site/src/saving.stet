@@ -61,6 +61,7 @@ fn put_saved_aside() -> Bool {
 // A link's piece isn't saved over the listener's own until it's changed.
 fn open_link(code: Str) {
   if decode(code) is some(shared) {
+    if shared == studio.piece { return }
     open(shared)
     @is_visiting = true
     toasts.show("This attic came from a link. Undo goes back to yours.")
