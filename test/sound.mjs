@@ -153,6 +153,17 @@ test("a splash plays a run and a chord, which lasts until the next one takes ove
   assertBetween(0, after(20, 0.8).strengthOf("D3"), 0.0001);
 });
 
+test("a run is played to its last note, even while every hole drips", async () => {
+  // Sixteen drops land in the iron pan on beat 18.
+  let piece = "60-major-h0.1.0-p1.0.0.tin.16.100.down-p10.1.0.iron.64.100.down";
+  for (let i = 1; i < 9; i++) piece += `-h${i}.1.0-p${i + 1}.0.${i}.tin.4.100.down`;
+  const heard = await record({ piece, seconds: 20 }, noRain, play, ["wait", 20]);
+  const run = [18, 18.5, 19, 19.5, 20, 20.5].map(timeOf);
+  ["D4", "B3", "A3", "F♯3", "E3", "D3"].forEach((note, i) => {
+    assertBetween(0.02, heard.between(run[i] + 0.12, run[i] + 0.4).strengthOf(note), 0.2);
+  });
+});
+
 test("a spill is heard hitting the floor", async () => {
   // The pan tips on beat 18, and its two drops reach the floor on beat 22.
   const piece = "60-major-h4.16.0-p1.0.4.tin.4.50.down";
