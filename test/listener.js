@@ -31,8 +31,17 @@
     }
   };
 
+  const startTimes = new Map();
+  OscillatorNode.prototype.start = function (time) {
+    startTimes.set(this, time);
+    AudioScheduledSourceNode.prototype.start.call(this, time);
+  };
+
+  // A tone that's told a second time when to stop is being cut short.
   const stopTimes = new Map();
+  const cutLengths = [];
   OscillatorNode.prototype.stop = function (time) {
+    if (stopTimes.has(this)) cutLengths.push(time - startTimes.get(this));
     stopTimes.set(this, time);
     AudioScheduledSourceNode.prototype.stop.call(this, time);
   };
@@ -94,7 +103,7 @@
   };
 
   // Returns the samples for each ear, in base64, from when the page made its AudioContext. It also
-  // counts the tones that are still sounding after the last step.
+  // counts the tones that are still sounding after the last step, and times those that were cut.
   window.record = async (script) => {
     for (const [name, ...values] of script) {
       await steps[name](...values);
@@ -108,6 +117,6 @@
     });
 
     const unfinished = [...stopTimes.values()].filter((time) => time > audio.currentTime);
-    return { ears, tonesAtEnd: unfinished.length };
+    return { ears, tonesAtEnd: unfinished.length, cutLengths };
   };
 }

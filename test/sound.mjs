@@ -21,7 +21,11 @@ async function record({ piece, seconds }, ...steps) {
     `window.recording = ${JSON.stringify({ seconds, sampleRate })};\n${listener}`,
   );
 
-  const { ears, tonesAtEnd } = await tab.run(`record(${JSON.stringify(steps)})`).finally(tab.close);
+  const recorded = tab.run(`record(${JSON.stringify(steps)})`);
+  const { ears, tonesAtEnd, cutLengths } = await recorded.finally(tab.close);
+
+  // In every recording, each note has to be heard before it's given its tenth of a second to fade.
+  for (const length of cutLengths) assertBetween(0.15, length, Infinity);
   const samples = (ear) => new Float32Array(new Uint8Array(Buffer.from(ear, "base64")).buffer);
   return Object.assign(new Recording(ears.map(samples)), { tonesAtEnd });
 }
@@ -181,4 +185,19 @@ test("a crowded attic doesn't clip at full volume, and old notes are cut short",
 
   // That's four tones for each note of two beats. Left to ring, there would be over a thousand.
   assertBetween(36, heard.tonesAtEnd, 4 * 36 * 2);
+});
+
+test("every note is heard, at any tempo, and when beats are stepped through quickly", async () => {
+  // Every column splashes 15 drops on beat 17.
+  let attic = "";
+  for (let i = 0; i < 9; i++) {
+    attic += `-h${i}.1.0-p${i + 1}.0.${i}.tin.15.100.down-p${i + 10}.1.${i}.tin.64.100.down`;
+  }
+
+  for (const tempo of [60, 168, 300]) {
+    await record({ piece: `${tempo}-major${attic}`, seconds: 0.1 }, play, ["wait", 1260 / tempo]);
+  }
+
+  const quickSteps = Array(21).fill([["click", "Play one beat"], ["wait", 0.03]]).flat();
+  await record({ piece: `60-major${attic}`, seconds: 0.1 }, ...quickSteps, tap(1));
 });
