@@ -69,11 +69,15 @@ pub fn Mixer.play(self, sound: Sound, start: F64) -> Playing {
     :slosh => voices.slosh(output, start, @hiss)
   }
 
-  Playing { output, sources }
+  Playing { start, output, sources }
 }
 
 // A sound that has been handed to the browser.
-pub type Playing { output: GainNode, sources: List<AudioScheduledSourceNode> }
+pub type Playing {
+  pub readonly start: F64,
+  output: GainNode,
+  sources: List<AudioScheduledSourceNode>,
+}
 
 pub fn Playing.fade(self, start: F64, seconds: F64) {
   @output.gain.set_target_at_time(0, start, seconds / 6.0)

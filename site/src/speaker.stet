@@ -18,8 +18,11 @@ const lead_seconds = 0.06
 // In a crowded attic the oldest notes are cut short, or the browser would fall behind and stutter.
 const most_ringing = 16
 
+// Even then, a note sounds for this many seconds before it fades.
+const shortest_note = 0.06
+
 var output: Mixer? = none
-var ringing = Deque<Playing>()
+var ringing = List<Playing>()
 var chord = List<Playing>()
 var levels = (0.0, 0.0)
 
@@ -50,8 +53,10 @@ fn schedule_beat(sounds: [Sound], seconds: F64) {
 }
 
 fn play(awake: Mixer, sounds: [Sound], start: F64, beat_seconds: F64) {
-  while @ringing.size > most_ringing {
-    if @ringing.pop_front() is some(oldest) { oldest.fade(start, 0.1) }
+  // A run's notes are handed over together, but start over the next few beats.
+  @ringing.sort_with((a, b) => a.start < b.start)
+  while @ringing.size > most_ringing and @ringing[0].start + shortest_note <= start {
+    @ringing.remove(0).fade(start, 0.1)
   }
 
   // A new chord takes over from the last.
@@ -62,7 +67,7 @@ fn play(awake: Mixer, sounds: [Sound], start: F64, beat_seconds: F64) {
 
   for sound in sounds {
     playing = awake.play(sound, start + sound.beats_late * beat_seconds)
-    if sound.voice is :swell(_) { @chord.push(playing) } else { @ringing.push_back(playing) }
+    if sound.voice is :swell(_) { @chord.push(playing) } else { @ringing.push(playing) }
   }
 }
 
