@@ -71,6 +71,12 @@ test("each metal rings on its pan's note, with an overtone of its own, and dies 
   }
 });
 
+test("the page's first note is struck as hard as a later one", async () => {
+  const piece = "60-major-p1.0.4.tin.64.100.down";
+  const heard = await record({ piece, seconds: 5 }, tap(5), ["wait", 4], tap(5));
+  assertBetween(0.9, heard.between(0, 1).peak / heard.between(4, 5).peak, 1.1);
+});
+
 test("a note rings on under the next one", async () => {
   const piece = "60-major-p1.0.4.brass.52.100.down-p2.1.4.tin.4.100.down";
   const next = ["click", "Pan 2 on shelf 2, column 5"];
