@@ -77,6 +77,21 @@ test("the page's first note is struck as hard as a later one", async () => {
   assertBetween(0.9, heard.between(0, 1).peak / heard.between(4, 5).peak, 1.1);
 });
 
+test("however the first sound is made, it has the same shape when it's made again", async () => {
+  const piece = "300-major-h4.1.0-p1.0.4.tin.64.100.down";
+  const step = ["click", "Play one beat"];
+  const ways = [[30, tap(5)], [100, step, step], [80, play, ["wait", 0.3], pause]];
+  for (const [volume, ...way] of ways) {
+    const steps = [noRain, ["slide", "Volume", volume], ...way, ["click", "Start over"]];
+    const heard = await record({ piece, seconds: 5.5 }, ...steps, ["wait", 4], ...way);
+    const [first, again] = [heard.between(0, 1.5), heard.between(4, 5.5)];
+    for (const time of [0, 0.02, 0.05, 0.1]) {
+      const peakOf = (it) => it.between(it.onset + time, it.onset + time + 0.02).peak;
+      assertBetween(0.9, peakOf(first) / peakOf(again), 1.1);
+    }
+  }
+});
+
 test("a note rings on under the next one", async () => {
   const piece = "60-major-p1.0.4.brass.52.100.down-p2.1.4.tin.4.100.down";
   const next = ["click", "Pan 2 on shelf 2, column 5"];
