@@ -56,10 +56,7 @@ test("each metal rings on its pan's note, with an overtone of its own, and dies 
 
   for (const [metal, size, overtone] of metals) {
     const piece = `60-major-p1.0.4.${metal}.${size}.100.down`;
-
-    // The page's very first note is softer, since the limiter and the volume are still fading in.
-    const twoTaps = await record({ piece, seconds: 12 }, tap(5), ["wait", 6], tap(5));
-    const heard = twoTaps.between(6, 12);
+    const heard = await record({ piece, seconds: 6 }, tap(5));
     assert.deepEqual(heard.between(0.1, 0.3).notes(1), ["A4"]);
     const early = heard.between(0.08, 0.115);
     for (const [, , other] of metals.filter(([name]) => name !== metal)) {

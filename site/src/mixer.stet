@@ -13,12 +13,17 @@ pub data Mixer {
   hiss: AudioBuffer,
 }
 
-pub fn Mixer.new() -> Mixer {
+pub fn Mixer.new(first_volume: F64) -> Mixer {
   context = AudioContext()
-  volume = GainNode(context, gain: 0)
+  volume = GainNode(context, gain: first_volume * first_volume)
   volume.connect(context.destination)
   limiter = DynamicsCompressorNode(context, threshold: -12, knee: 8, ratio: 16, attack: 0.002)
   limiter.connect(volume)
+
+  // A new limiter starts out shut, and would muffle the first note unless it opened at once.
+  limiter.release.set_value_at_time(0, 0)
+  limiter.release.set_value_at_time(0.25, 0.05)
+
   hiss = voices.noise(context, 4.0, _ => 1.0)
   Mixer {
     context,

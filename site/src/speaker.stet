@@ -79,7 +79,7 @@ fn keep_levels(volume: F64, rain: F64) {
 // A browser allows sound only after a click or a key press, so the mixer waits for the first sound.
 fn wake() -> Mixer? {
   if @output is none and window.supports("AudioContext") {
-    @output = Mixer()
+    @output = Mixer(@levels.0)
     keep_levels(@levels.0, @levels.1)
   }
 
