@@ -29,3 +29,10 @@ test "a letter typed in the beat's field isn't a shortcut" {
   tab.press_in("Tip it on beat", "n")
   expect tab.is_visible("Beat 0")
 }
+
+test "holding P starts the rain once" {
+  tab = open_tab("/")
+  tab.key_down("p")
+  for _ in 0..9 { tab.key_repeat("p") }
+  expect tab.is_visible("Pause") and tab.texts(css(".beat")) == ["Beat 1"]
+}
