@@ -1,6 +1,8 @@
 import test_tabs { css, open_tab }
+import ./page_helpers { FakeSpeaker }
+import ./speaker { Speaker }
 
-with test_tabs
+with test_tabs, Speaker = FakeSpeaker {}
 
 test "the shortcuts do what the help says" {
   tab = open_tab("/")
@@ -35,4 +37,20 @@ test "holding P starts the rain once" {
   tab.key_down("p")
   for _ in 0..9 { tab.key_repeat("p") }
   expect tab.is_visible("Pause") and tab.texts(css(".beat")) == ["Beat 1"]
+}
+
+test "a held shortcut acts once, unless it steps through beats or changes" {
+  (keys, presses) =
+    [("p", 1), ("r", 1), ("?", 1), ("n", 4), ("ctrl+z", 4), ("ctrl+shift+z", 4)][each(0..6)]
+  (held, pressed) = (open_tab("/"), open_tab("/", browser: "other"))
+  for tab in [held, pressed] {
+    for column in 1..=9 { tab.press_in(css("#place-2-{column}"), "enter") }
+    for _ in 0..4 { tab.click("Undo") }
+    tab.press("n")
+  }
+
+  for key in keys.split('+') { held.key_down(key) }
+  for _ in 0..3 { held.key_repeat(keys[keys.size - 1..]) }
+  for _ in 0..presses { pressed.press(keys) }
+  expect held.screen() == pressed.screen()
 }
