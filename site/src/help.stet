@@ -23,7 +23,7 @@ pub fn open() { @is_open = true }
 pub fn run_shortcut(event: KeyEvent) {
   shortcut = @listener.press(event, commands) else return
   match shortcut {
-    :play => playback.toggle()
+    :play => if not event.repeat { playback.toggle() }
     :step => playback.step()
     :start_over => studio.start_over()
     :undo => studio.undo_change()
