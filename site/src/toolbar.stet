@@ -81,7 +81,9 @@ view AtticsMenu() {
       <menus.MenuItem on.click={saving.open(preset.piece())}>{preset.label}</menus.MenuItem>
     }
     for i, earlier in saving.earlier_pieces key i {
-      <menus.MenuItem on.click={saving.open(earlier)}>"Your attic {i + 1}: {contents_of(earlier)}"</menus.MenuItem>
+      <menus.MenuItem on.click={saving.open(earlier)}>
+        "Your attic {i + 1}: {contents_of(earlier)}"
+      </menus.MenuItem>
     }
   </menus.Menu>
 }
