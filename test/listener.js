@@ -102,14 +102,17 @@
     },
   };
 
-  // Returns the samples for each ear, in base64, from when the page made its AudioContext. It also
-  // counts the tones that are still sounding after the last step, and times those that were cut.
-  window.record = async (script) => {
+  window.takeSteps = async (script) => {
     for (const [name, ...values] of script) {
       await steps[name](...values);
       await settle();
     }
+  };
 
+  // Returns the samples for each ear, in base64, from when the page made its AudioContext. It also
+  // counts the tones that are still sounding after the last step, and times those that were cut.
+  window.record = async (script) => {
+    await takeSteps(script);
     const buffer = await audio.startRendering();
     const ears = [0, 1].map((ear) => {
       const bytes = new Uint8Array(buffer.getChannelData(ear).buffer);
