@@ -236,6 +236,7 @@ pub fn drip_from(column: Column) -> Fall { Fall { column, level: 0, drops: 1, so
 
 pub fn fall_from(pan: Pan, column: Column, drops: Drops) -> Fall {
   claim result.column == column and result.level == pan.spot.shelf + 1 and result.drops == drops
+  claim result.source is not :roof
 
   Fall { column, level: pan.spot.shelf + 1, drops, source: :pan(pan.spot) }
 }
@@ -253,9 +254,22 @@ pub fn Attic.rearrange(edit self, layout: Layout) {
     @falling == old @falling
   }
 
+  claim every number, pan in old @layout.pans {
+    drops = (old self).water_in(number)
+    layout.pans.has(number) or drops == 0 or @falling.has(fall_from(pan, pan.spot.column, drops))
+  }
+
   for number, pan in @layout.pans {
     invariant every kept, _ in @held { layout.pans.has(kept) or _rest.has(kept) }
     invariant every kept, _ in layout.pans { @held.get(kept) == (old @held).get(kept) }
+    invariant every other, it in @layout.pans {
+      water = (old self).water_in(other)
+      if _rest.has(other) {
+        @held.get(other) == (old @held).get(other)
+      } else {
+        layout.pans.has(other) or water == 0 or @falling.has(fall_from(it, it.spot.column, water))
+      }
+    }
 
     if layout.pans.has(number) { continue }
     drops = @held.swap_remove(number) else continue

@@ -66,7 +66,11 @@ pub fn move_item(edit layout: Layout, from: Place, to: Place) -> Item? {
     layout.pans.get(number) == Pan { ..pan, spot }
   }
 
-  // A moved hole keeps its rhythm.
+  // The other holes stay as they are, and a moved one keeps its rhythm.
+  claim every column, hole in old layout.holes {
+    (result is not none and from == :roof(column)) or layout.holes.get(column) == hole
+  }
+
   claim if result is not none and (from, to) is (:roof(before), :roof(after)) {
     layout.holes.get(after) == (old layout.holes).get(before) and not layout.holes.has(before)
   }

@@ -18,6 +18,30 @@ spec fn is_heard(strike: Strike, attic: Attic, sounds: [Sound]) -> Bool {
   any sound in sounds { is_ring_of(sound, attic.layout.pans.get(strike.pan)) }
 }
 
+// Two pans in a column can be of one metal, so only the note tells which of them rang.
+spec fn is_note_of(
+  sound: Sound,
+  strike: Strike,
+  report: Report,
+  attic: Attic,
+  tuning: Tuning,
+) -> Bool {
+  pan = attic.layout.pans.get(strike.pan) else return false
+  pitch = tuning.pitch_at(tuning.step_of(pan, water_when_struck(strike, report, attic)))
+  identical(sound, Sound { voice: :ring(pan.metal, pitch), column: pan.spot.column })
+}
+
+spec fn has_note_if_drip(
+  strike: Strike,
+  report: Report,
+  attic: Attic,
+  tuning: Tuning,
+  sounds: [Sound],
+) -> Bool {
+  strike.fall.source is not :roof
+    or any sound in sounds { is_note_of(sound, strike, report, attic, tuning) }
+}
+
 // `attic` is as the reported beat left it.
 pub fn sounds_of(report: Report, attic: Attic, tuning: Tuning) -> List<Sound> {
   // Every pan that's struck rings, and nothing else does.
@@ -27,9 +51,16 @@ pub fn sounds_of(report: Report, attic: Attic, tuning: Tuning) -> List<Sound> {
       or any strike in report.strikes { is_ring_of(sound, attic.layout.pans.get(strike.pan)) }
   }
 
-  // With no splash, there's just one ring for each drip.
+  // A drip sounds the note of the very pan that it struck.
+  claim every strike in report.strikes { has_note_if_drip(strike, report, attic, tuning, result) }
+
+  // With no splash, there's just one ring for each drip, and no other note.
   claim if report.strikes.all(strike => strike.fall.source is :roof) {
     result.count(sound => sound.voice is not :slosh) == report.strikes.size
+      and every sound in result {
+        sound.voice is :slosh
+          or any strike in report.strikes { is_note_of(sound, strike, report, attic, tuning) }
+      }
   }
 
   // When several splashes land together, the largest leads and the others just ring their pans.
@@ -41,6 +72,10 @@ pub fn sounds_of(report: Report, attic: Attic, tuning: Tuning) -> List<Sound> {
   var sounds = List<Sound>()
   for at, strike in report.strikes {
     invariant every earlier in report.strikes[..at] { is_heard(earlier, attic, sounds) }
+    invariant every earlier in report.strikes[..at] {
+      has_note_if_drip(earlier, report, attic, tuning, sounds)
+    }
+
     invariant if leader is none { sounds.count(sound => sound.voice is not :slosh) == at }
 
     pan = attic.layout.pans[strike.pan]

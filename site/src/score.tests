@@ -1,4 +1,4 @@
-import ./helpers { attic_after, cascade, layout_of, pan_on }
+import ./helpers { attic_after, cascade, crowded_layout, layout_of, pan_on }
 import ./layout { Hole, Layout }
 
 fn sounds_on(beat: Int, layout: Layout) -> List<Sound> {
@@ -103,4 +103,14 @@ test "of several spills at once, the largest is the one that sloshes" {
   // All three tip on beat 14, and their water reaches the floor on beat 18.
   sloshes = sounds_on(each(14, 18), layout).filter(it => it.voice is :slosh)
   expect sloshes.map(it => it.column) == [4]
+}
+
+test "each drip or splash rings just once on its beat" (holes: (Hole, Hole), pans: List<Pan>) {
+  var attic = Attic(crowded_layout(holes, pans))
+  for _ in 0..60 {
+    report = attic.advance()
+    rings = sounds_of(report, attic, :major).filter(it => it.voice is :ring(_, _))
+    expect rings.filter(it => it.beats_late == 0.0).map(it => it.column)
+      == report.strikes.map(it => it.fall.column)
+  }
 }
