@@ -1,4 +1,4 @@
-import test_tabs { open_tab, wait }
+import test_tabs { css, open_tab, wait }
 import ./page_helpers { FakeSpeaker, play_beats }
 import ./score { Voice }
 
@@ -61,4 +61,24 @@ test "a pan is sounded with its water, when it's clicked or gets another voice o
   tab.type("Size", "64")
   expected: List<Voice> = [:ring(:copper, 76.0), :ring(:brass, 81.0), :ring(:brass, 64.0)]
   expect Speaker.play_now.calls.map(call => call.args.sound.voice) == expected
+}
+
+test "a pan that tips at a fifth full sinks four steps on the way" {
+  tab = open_tab("/")
+  tab.click("Select pan 4")
+  summary = tab.texts(css(".summary"))
+  play_beats(tab, 52)
+  var heard = List<(Int, F64)>()
+  for i, call in Speaker.play_beat.calls {
+    for sound in call.args.sounds {
+      if sound.column == 7 and sound.voice is :ring(_, pitch) { heard.push((i + 1, pitch)) }
+    }
+  }
+
+  // These are E5, D5, D5, B4, B4, A4 and F♯4.
+  expect heard
+    == [(4, 76.0), (12, 74.0), (20, 74.0), (28, 71.0), (36, 71.0), (44, 69.0), (52, 66.0)]
+  expect summary == ["Sinks from E5 to F♯4, then spills in pan 6. It has 0 drops in it."]
+  expect tab.count(css("[data-pan='4'] .tipping")) == 1
+  expect tab.texts(css("[data-pan='4'] .note")) == ["E5"]
 }
