@@ -39,3 +39,42 @@ test "each tuning has its own five notes" {
   sizes: List<PanSize> = [58, 52, 46, 40, 34, 28]
   expect sizes.map(size => tuning.note_of(pan_on(0, 0, size), 0)).join(" ") == notes
 }
+
+// One pan of each size for each number of drops at which it can be set to tip.
+fn every_pan_of(metal: Metal) -> List<Pan> {
+  var pans = Map<(Int, Int), Pan>()
+  for size in 4..=64 {
+    for tipping_point in 10..=100 {
+      pan = Pan { ..pan_on(0, 0, size), metal, tipping_point }
+      pans[(size, pan.limit())] = pan
+    }
+  }
+
+  pans.values()
+}
+
+test "in every tuning, every pan sinks until it tips, and no further" {
+  set_time_limit(120s)
+  tuning = Tuning.all[each(0..Tuning.all.size)]
+  for pan in every_pan_of(Metal.all[each(0..Metal.all.size)]) {
+    pitches = List.filled_by(pan.size + 2, water => pitch_of(tuning, pan, water))
+    when_tipping = pitches[pan.limit()]
+    expect when_tipping < pitches[0]
+    expect every water in 1..pitches.size { pitches[water] <= pitches[water - 1] }
+    expect pitches[pan.limit()..].all(it => it == when_tipping)
+  }
+}
+
+test "a pan sinks a step for each quarter of the way to its tipping point" (
+  tuning: Tuning,
+  pan: Pan,
+) {
+  for water in 0..=pan.limit() {
+    sunk = tuning.step_of(pan, 0) - tuning.step_of(pan, water)
+    if tuning == :untuned {
+      expect (sunk / 4.0 * F64(pan.limit()) - F64(water)).abs() < 1e-9
+    } else {
+      expect sunk == F64([1, 2, 3, 4].count(quarters => 4 * water >= quarters * pan.limit()))
+    }
+  }
+}
