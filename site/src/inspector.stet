@@ -122,7 +122,7 @@ view PanSettings(number: PanNumber, pan: Pan) {
 fn summary_of(number: PanNumber, pan: Pan) -> Text {
   water = studio.attic.water_in(number).with_noun("drop", "drops")
   (empty, full) = (studio.tuning.note_of(pan, 0), studio.tuning.note_of(pan, pan.limit()))
-  notes = if empty == full { "Stays on {empty}" } else { "Sinks from {empty} to {full}" }
+  notes = "Sinks from {empty} to {full}"
   "{notes}, then spills {landing(pan.spill_column(), pan.spot.shelf + 1)}. It has {water} in it."
 }
 

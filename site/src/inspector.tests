@@ -35,7 +35,7 @@ test "a pan's settings change its notes, its limit and where it spills" {
   for _ in 0..3 { tab.click("Play one beat") }
   tab.click("Pan 2 on shelf 1, column 4")
   expect tab.texts(css(".summary"))
-    == ["Sinks from D6 to F♯5, then spills in pan 5. It has 1 drop in it."]
+    == ["Sinks from D6 to E5, then spills in pan 5. It has 1 drop in it."]
   expect tab.attribute(css(".route"), "d") == "M400 196Q300 196 300 276V356"
 
   tab.click("Iron")
@@ -43,7 +43,8 @@ test "a pan's settings change its notes, its limit and where it spills" {
   tab.type("Tipping point", "10")
   tab.click("Down")
   expect tab.is_visible("10% full, at 7 drops")
-  expect tab.texts(css(".summary")) == ["Stays on E3, then spills in pan 7. It has 1 drop in it."]
+  expect tab.texts(css(".summary"))
+    == ["Sinks from E3 to F♯2, then spills in pan 7. It has 1 drop in it."]
 
   tab.click("Take it away")
   expect tab.is_visible("Put a pan on shelf 1, column 4")

@@ -15,7 +15,7 @@ pub const steps_per_octave = 5
 
 // A pan is one step of the scale lower for this much more size.
 const size_per_step = 6.0
-const steps_when_full = 4.0
+const steps_when_tipping = 4.0
 
 // The semitones above the root of each step in an octave.
 table semitones(tuning: Tuning) -> [F64; 5] {
@@ -36,7 +36,7 @@ table lowest_step(metal: Metal) -> F64 {
 // The pan's place in the scale. Only an untuned pan sounds between two steps.
 pub fn Tuning.step_of(self, pan: Pan, water: Int) -> F64 {
   rise = F64(largest_size - pan.size) / size_per_step
-  bend = F64(min(water, pan.size)) * steps_when_full / F64(pan.size)
+  bend = F64(min(water, pan.limit())) * steps_when_tipping / F64(pan.limit())
   lowest_step(pan.metal)
     + (if self == :untuned { rise - bend } else { rise.floor() - bend.floor() })
 }

@@ -12,8 +12,8 @@ test "a filling pan walks down the scale, and stops at the brim" {
   expect notes == ["F♯5", "F♯5", "E5", "D5", "B4", "A4", "A4"]
 }
 
-test "every drop bends an untuned pan" (pan: Pan) {
-  for water in 0..pan.size {
+test "every drop bends an untuned pan, until it tips" (pan: Pan) {
+  for water in 0..pan.limit() {
     expect pitch_of(:untuned, pan, water + 1) < pitch_of(:untuned, pan, water)
   }
 }

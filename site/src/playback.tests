@@ -1,4 +1,5 @@
 import test_tabs { css, open_tab, wait }
+import ./layout { Metal }
 import ./page_helpers { FakeSpeaker, play_beats }
 import ./score { Voice }
 
@@ -81,4 +82,45 @@ test "a pan that tips at a fifth full sinks four steps on the way" {
   expect summary == ["Sinks from E5 to F♯4, then spills in pan 6. It has 0 drops in it."]
   expect tab.count(css("[data-pan='4'] .tipping")) == 1
   expect tab.texts(css("[data-pan='4'] .note")) == ["E5"]
+}
+
+fn voices_played() -> List<Voice> {
+  Speaker.play_beat.calls.flat_map(call => call.args.sounds.map(sound => sound.voice))
+}
+
+fn pitches_rung(metal: Metal) -> List<F64> {
+  voices_played().filter_map(voice => {
+    if voice is :ring(rung, pitch) and rung == metal { pitch } else { none }
+  })
+}
+
+test "a splash past the tipping point runs down four steps, and has its chord there" {
+  tab = open_tab("/?attic=60-major-h0.1.0-p1.0.0.tin.16.100.down-p2.1.0.iron.64.10.down")
+  expect tab.texts(css("[data-pan='2'] .note")) == ["E3"]
+  play_beats(tab, 18)
+
+  // E3 is 52, and F♯2 is 42. The tin pan tips at its brim, so it sinks at every fourth drop.
+  expect pitches_rung(:iron) == [54.0, 52.0, 50.0, 47.0, 45.0, 42.0]
+  expect voices_played().filter(it => it is :swell(_)) == [:swell(54.0), :swell(62.0), :swell(71.0)]
+  expect pitches_rung(:tin).map(it => it.to_fixed(0)).join(" ")
+    == "88 88 88 86 86 86 86 83 83 83 83 81 81 81 81 78 88"
+}
+
+test "an untuned pan slides evenly down to its tipping point" {
+  tab = open_tab("/?attic=60-untuned-h0.1.0-p1.0.0.copper.16.50.down")
+  tab.click("Pan 1 on shelf 1, column 1")
+  :ring(_, empty) = Speaker.play_now.calls[0].args.sound.voice else panic("a tap is a ring")
+  play_beats(tab, 9)
+  expect pitches_rung(:copper).map(it => (empty - it).to_fixed(3))
+    == ["1.200", "2.400", "3.600", "4.800", "6.000", "7.200", "8.400", "9.600"]
+}
+
+test "a new tipping point moves a wet pan's note, in its label and when it's tapped" {
+  tab = open_tab("/?attic=60-major-h0.1.0-p1.0.0.copper.8.100.down")
+  play_beats(tab, 5)
+  tab.click("Pan 1 on shelf 1, column 1")
+  tab.type("Tipping point", "50")
+  expected: List<Voice> = [:ring(:copper, 76.0), :ring(:copper, 71.0)]
+  expect Speaker.play_now.calls.map(call => call.args.sound.voice) == expected
+  expect tab.texts(css(".note")) == ["B4"]
 }
