@@ -80,3 +80,26 @@ test "a finger drags a pan, whatever a second finger does, unless it's interrupt
   expect tab.is_visible(if is_interrupted { first_pan } else { "Pan 1 on shelf 2, column 1" })
   expect tab.count(css(".target")) == 0 and tab.count(css(".pan")) == 8
 }
+
+test "the keys carry a hole past its neighbors, as one step of Undo" {
+  tab = open_tab("/")
+  tab.click("Poke a hole over column 3")
+  tab.type("Drips every", "7")
+  tab.press_in("Hole over column 2", "shift+right")
+  expect tab.is_visible("Poke a hole over column 2") and tab.is_focused("Hole over column 5")
+  for (column, gap) in [(3, "7"), (4, "3"), (5, "4")] {
+    tab.click("Hole over column {column}")
+    expect tab.value("Drips every") == gap
+  }
+
+  tab.click("Undo")
+  expect tab.is_visible("Hole over column 2") and tab.is_visible("Poke a hole over column 5")
+
+  // The pan has nowhere to go, so the next Undo takes away the one that was added last.
+  for shelf in [2, 3] { tab.click("Put a pan on shelf {shelf}, column 4") }
+  before = tab.stored(:local, "attic")
+  tab.press_in("Pan 7 on shelf 4, column 4", "shift+up")
+  expect tab.is_focused("Pan 7 on shelf 4, column 4") and tab.stored(:local, "attic") == before
+  tab.click("Undo")
+  expect tab.is_visible("Put a pan on shelf 3, column 4")
+}
