@@ -1,4 +1,9 @@
+import random
 import test_tabs { css, open_tab }
+import ./layout { Layout }
+import ./piece { Piece }
+import ./piece_code { encode }
+import ./places { add_item, move_item }
 
 with test_tabs
 
@@ -102,4 +107,39 @@ test "the keys carry a hole past its neighbors, as one step of Undo" {
   expect tab.is_focused("Pan 7 on shelf 4, column 4") and tab.stored(:local, "attic") == before
   tab.click("Undo")
   expect tab.is_visible("Put a pan on shelf 3, column 4")
+}
+
+// Of the places to which it could be dragged, the nearest one that lies straight that way.
+fn nearest_drop(layout: Layout, from: Place, down: Int, right: Int) -> Place? {
+  (row, column) = from.row_and_column()
+  var drops = List<(Int, Place)>()
+  for to in all_places.filter(it => can_move(layout, from, it)) {
+    (to_row, to_column) = to.row_and_column()
+    distance = (to_row - row).abs() + (to_column - column).abs()
+    if to_row == row + distance * down and to_column == column + distance * right {
+      drops.push((distance, to))
+    }
+  }
+
+  (try drops.min_by(it => it.0)).1
+}
+
+test "in any crowd, the keys carry a thing to the nearest place that a drag could" {
+  set_time_limit(120s)
+  var dice = random.new(each(0..8)), layout = Layout()
+  for place in all_places {
+    if dice.below(3) > 0 { _ = add_item(edit layout, place) }
+  }
+
+  tab = open_tab("/")
+  tab.store(:local, "attic", "\"{encode(Piece { layout })}\"")
+  for i in 0..32 {
+    from = all_places[dice.below(all_places.size)]
+    (key, down, right) = [("left", 0, -1), ("right", 0, 1), ("up", -1, 0), ("down", 1, 0)][i % 4]
+    to = nearest_drop(layout, from, down, right) else from
+    _ = move_item(edit layout, from, to)
+    tab.press_in(css("#{id_of(from)}"), "shift+{key}")
+    expect tab.is_focused(css("#{id_of(to)}"))
+    expect tab.stored(:local, "attic") == "\"{encode(Piece { layout })}\""
+  }
 }
