@@ -1,7 +1,7 @@
 // An unseen button over each place in the picture, for the pointer, the keys and screen readers.
 import icons { Icon }
 import ./geometry { column_width, column_x, place_band, place_under, scene_height, scene_width }
-import ./places { Place, all_places, can_move, item_at, place_at }
+import ./places { Direction, Place, all_places, can_move, item_at, nearest_free_place }
 import ./playback
 import ./studio
 
@@ -103,12 +103,11 @@ fn let_go(event: PointerEvent) {
 
 fn press(place: Place, event: KeyEvent) {
   if event.alt or event.ctrl or event.meta { return }
-  (row, column) = place.row_and_column()
   match event.key {
-    "ArrowLeft" => go(place, place_at(row, column - 1), event.shift)
-    "ArrowRight" => go(place, place_at(row, column + 1), event.shift)
-    "ArrowUp" => go(place, place_at(row - 1, column), event.shift)
-    "ArrowDown" => go(place, place_at(row + 1, column), event.shift)
+    "ArrowLeft" => go(place, :left, event.shift)
+    "ArrowRight" => go(place, :right, event.shift)
+    "ArrowUp" => go(place, :up, event.shift)
+    "ArrowDown" => go(place, :down, event.shift)
     "Delete" | "Backspace" => if item_at(studio.layout, place) is some(item) { studio.remove(item) }
     "Escape" if @drag is not none => @drag = none
     else => return
@@ -117,8 +116,14 @@ fn press(place: Place, event: KeyEvent) {
   event.prevent_default()
 }
 
-fn go(from: Place, neighbor: Place?, is_carrying: Bool) {
-  to = neighbor else return
-  if is_carrying and not studio.move(from, to) { return }
+fn go(from: Place, direction: Direction, is_carrying: Bool) {
+  goal = if is_carrying {
+    nearest_free_place(studio.layout, from, direction)
+  } else {
+    from.toward(direction, 1)
+  }
+
+  to = goal else return
+  if is_carrying { studio.move(from, to) }
   Window.focus(id_of(to))
 }

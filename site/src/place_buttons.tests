@@ -49,9 +49,9 @@ test "the keys walk about, carry a pan and take it away" {
   tab = open_tab("/")
   tab.focus("Hole over column 2")
   for key in ["up", "down", "shift+right", "shift+right"] { tab.press(key) }
-  expect tab.is_focused("Pan 1 on shelf 1, column 3")
+  expect tab.is_focused("Pan 1 on shelf 1, column 5")
   tab.press("delete")
-  expect tab.is_focused("Put a pan on shelf 1, column 3")
+  expect tab.is_focused("Put a pan on shelf 1, column 5")
 }
 
 test "the water of a pan that's taken away is counted all the way to the floor" {

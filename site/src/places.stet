@@ -7,6 +7,9 @@ pub type Item = hole(Column) | pan(PanNumber)
 // The shelves are rows 0 and up.
 pub const roof_row = -1
 
+// The most places that are in one row or column.
+const longest_line = max(column_count, shelf_count + 1)
+
 pub fn place_at(row: Int, column: Int) -> Place? {
   inside = try Column.of(column)
   if row == roof_row { return :roof(inside) }
@@ -22,6 +25,19 @@ pub fn Place.row_and_column(self) -> (Int, Column) {
     :roof(column) => (roof_row, column)
     :shelf(spot) => (spot.shelf, spot.column)
   }
+}
+
+pub table Direction | rows: Int | columns: Int {
+  left | 0 | -1
+  right | 0 | 1
+  up | -1 | 0
+  down | 1 | 0
+}
+
+// Returns none if that's outside the attic.
+pub fn Place.toward(self, direction: Direction, steps: Int) -> Place? {
+  (row, column) = @row_and_column()
+  place_at(row + steps * direction.rows, column + steps * direction.columns)
 }
 
 pub fn item_at(layout: Layout, place: Place) -> Item? {
@@ -56,6 +72,32 @@ pub fn can_move(layout: Layout, from: Place, to: Place) -> Bool {
   (from is :roof(_)) == (to is :roof(_))
     and item_at(layout, from) is not none
     and item_at(layout, to) is none
+}
+
+spec fn can_carry(layout: Layout, from: Place, direction: Direction, steps: Int) -> Bool {
+  from.toward(direction, steps) is some(to) and can_move(layout, from, to)
+}
+
+// Where the keys carry the pan or hole that's at `from`.
+pub fn nearest_free_place(layout: Layout, from: Place, direction: Direction) -> Place? {
+  // It's the nearest place that way to which the thing can be moved, if there's any.
+  claim (result is none)
+    == every steps in 1..longest_line { not can_carry(layout, from, direction, steps) }
+  claim result is none or any steps in 1..longest_line {
+    result == from.toward(direction, steps)
+      and every fewer in 1..steps { not can_carry(layout, from, direction, fewer) }
+  }
+
+  // Nothing is carried onto another thing, or between the roof and the shelves.
+  claim if result is some(to) {
+    item_at(layout, to) is none and (to is :roof(_)) == (from is :roof(_))
+  }
+
+  for steps in 1..longest_line {
+    if from.toward(direction, steps) is some(to) and can_move(layout, from, to) { return to }
+  }
+
+  none
 }
 
 // Returns what was moved, as it's now known.
