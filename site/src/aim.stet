@@ -44,18 +44,28 @@ view Suggestion(number: PanNumber, pan: Pan, beat: Int) {
   live suggested = suggest_size(studio.attic, number, beat)
 
   fn accept() {
-    if @suggested is some(size) { studio.set_pan(number, Pan { ..pan, size }) }
+    if @suggested is some(advice) { studio.set_pan(number, Pan { ..pan, size: advice.size }) }
   }
 
   match @suggested {
-    some(size) if size == pan.size => <p class="success">
-      "At this size, it will tip on beat {beat}."
-    </p>
-    some(size) => {
-      <p class="found">"At size {size}, it would tip on beat {beat}."</p>
-      <button class="primary small" on.click={accept()}>"Use size {size}"</button>
+    some(advice) if advice.size == pan.size => {
+      <p class="success">"At this size, it will tip on beat {beat}."</p>
+      <EarlierTips beats={advice.earlier_tips}/>
+    }
+    some(advice) => {
+      <p class="found">"At size {advice.size}, it would tip on beat {beat}."</p>
+      <EarlierTips beats={advice.earlier_tips}/>
+      <button class="primary small" on.click={accept()}>"Use size {advice.size}"</button>
     }
     none => <NoSize number={number} beat={beat}/>
+  }
+}
+
+view EarlierTips(beats: [Int]) {
+  match beats {
+    [] => {}
+    [only] => <p>"It also tips once before then, on beat {only}."</p>
+    [first, ..] => <p>"It also tips {beats.size} times before then, first on beat {first}."</p>
   }
 }
 

@@ -93,10 +93,10 @@ test "late in a piece, sizes are offered for just the next 512 beats" {
     (601, "At size 38, it would tip on beat 601."),
     (602, "Found no size that tips on beat 602."),
     (1113, "That's too far off. Choose one of the next 512 beats."),
-    (1112, "At size 32, it would tip on beat 1112."),
+    (1112, "At size 32, it would tip on beat 1112. It also tips once before then, on beat 601."),
   ] {
     tab.type("Tip it on beat", "{beat}")
-    expect tab.texts(css(".advice p")) == [advice]
+    expect tab.texts(css(".advice p")).join(" ") == advice
   }
 
   // It's too full for that size, so it empties at once, and then takes 32 drips.
@@ -130,4 +130,28 @@ test "a pan that's slow to get water is still offered the beats that it can reac
   tab.click("Select pan 2")
   tab.type("Tip it on beat", "20")
   expect tab.texts(css(".advice button")) == ["Try beat 467"]
+}
+
+test "the advice says when the pan also tips earlier, until those spills have been played" {
+  set_time_limit(120s)
+  tab = open_tab("/")
+  tab.click(second_pan)
+  tab.type("Tip it on beat", "300")
+  three_times = "It also tips 3 times before then, first on beat 75."
+  expect tab.texts(css(".advice p")) == ["At size 33, it would tip on beat 300.", three_times]
+
+  tab.click("Use size 33")
+  will_tip = "At this size, it will tip on beat 300."
+  expect tab.texts(css(".advice p")) == [will_tip, three_times]
+
+  tab.type("Tempo", "60")
+  tab.click("Let it rain")
+  for (time, beat) in [(149.5s, 150), (74s, 224)] {
+    wait(time)
+    expect tab.is_visible("Beat {beat}")
+    expect tab.texts(css(".advice p")) == [will_tip, "It also tips once before then, on beat 225."]
+  }
+
+  wait(1s)
+  expect tab.texts(css(".advice p")) == [will_tip]
 }

@@ -27,10 +27,20 @@ spec fn tips_on(attic: Attic, number: PanNumber, beat: Int) -> Bool {
   beat > attic.beat and report_on(attic, beat).spills.any(spill => spill.pan == number)
 }
 
+// `earlier_tips` has the coming beats, before the chosen one, on which this size tips too.
+pub data Advice { size: PanSize, earlier_tips: List<Int> }
+
+spec fn tips_before(attic: Attic, number: PanNumber, beat: Int) -> [Int] {
+  range_list(attic.beat + 1, beat).filter(earlier => tips_on(attic, number, earlier))
+}
+
 // The pan's own size is best if it works. Otherwise the best is the one that tips the fewest times
 // on the way, and then the one that changes the pan's note least.
-pub fn suggest_size(attic: Attic, number: PanNumber, beat: Int) -> PanSize? {
-  claim if result is some(size) { tips_on(resized(attic, number, size), number, beat) }
+pub fn suggest_size(attic: Attic, number: PanNumber, beat: Int) -> Advice? {
+  claim if result is some(advice) { tips_on(resized(attic, number, advice.size), number, beat) }
+  claim if result is some(advice) {
+    advice.earlier_tips == tips_before(resized(attic, number, advice.size), number, beat)
+  }
 
   pan = try attic.layout.pans.get(number)
   if beat <= attic.beat or beat > attic.beat + horizon { return none }
@@ -40,8 +50,20 @@ pub fn suggest_size(attic: Attic, number: PanNumber, beat: Int) -> PanSize? {
     (trial.size != pan.size, trial.tips.size, (trial.size - pan.size).abs())
   })
 
-  reports = coming_reports(resized(attic, number, best.size), ahead)
-  if reports[ahead - 1].spills.any(spill => spill.pan == number) { best.size } else { none }
+  var tips = coming_tips(resized(attic, number, best.size), number, ahead)
+  if tips.pop() == beat { Advice { size: best.size, earlier_tips: tips } } else { none }
+}
+
+// Those of the next `ahead` beats on which this pan tips.
+fn coming_tips(attic: Attic, number: PanNumber, ahead: Size) -> List<Int> {
+  claim result == tips_before(attic, number, attic.beat + 1 + ahead)
+
+  var tips = List<Int>()
+  for i, report in coming_reports(attic, ahead) {
+    if report.spills.any(spill => spill.pan == number) { tips.push(attic.beat + 1 + i) }
+  }
+
+  tips
 }
 
 // Those of the next `ahead` beats on which some size would tip this pan, in order.

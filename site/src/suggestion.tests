@@ -4,24 +4,33 @@ import ./layout { Hole }
 test "the size that's suggested holds out until the chosen beat" {
   // Twenty drips have landed by beat 40. Sizes 5 and 10 would tip then too, but also before.
   attic = Attic(layout_of([(2, Hole { gap: 2 })], [pan_on(0, 2, 6)]))
-  expect suggest_size(attic, 1, 40) == 20
+  expect suggest_size(attic, 1, 40)?.size == 20
 }
 
 test "a pan that will already tip on the beat keeps its size" {
-  expect suggest_size(Attic(cascade()), 1, 40) == 4
+  expect suggest_size(Attic(cascade()), 1, 40)?.size == 4
+}
+
+test "the advice has just that pan's earlier spills that are still to come" {
+  expect suggest_size(Attic(cascade()), 1, 40)?.earlier_tips == [8, 16, 24, 32]
+  expect suggest_size(attic_after(16, cascade()), 1, 40)?.earlier_tips == [24, 32]
+  expect suggest_size(Attic(cascade()), 2, 34)?.earlier_tips == [18]
+
+  // At its own size, it would have tipped on beat 18.
+  expect suggest_size(Attic(cascade()), 2, 26) == Advice { size: 9, earlier_tips: [] }
 }
 
 test "a lower pan can only be aimed at the beats when spills reach it" {
   attic = Attic(cascade())
   expect reachable_beats(attic, 2, 34) == [10, 18, 26, 34]
-  expect suggest_size(attic, 2, 26) == 9
+  expect suggest_size(attic, 2, 26)?.size == 9
   expect suggest_size(attic, 2, 27) is none
 }
 
 test "there's no size for a beat that has gone or is too far off, or for a missing pan" {
   attic = attic_after(8, cascade())
   expect suggest_size(attic, 1, each(Int.min_value(), 0, 8, 528, Int.max_value())) is none
-  expect suggest_size(attic, 1, 520) == 4
+  expect suggest_size(attic, 1, 520)?.size == 4
   expect suggest_size(attic, 3, 16) is none
 }
 
