@@ -3,6 +3,7 @@ header { display: flex; flex-wrap: wrap; gap: 0.25rem 1rem; align-items: center;
 header p { flex: 1; margin: 0; color: var(--muted-foreground); font-size: 0.8rem; }
 select { width: auto; margin-left: auto; }
 .nothing { margin: 1.5rem 0; color: var(--muted-foreground); text-align: center; }
+.reach { margin: 0.4rem 0 0; color: var(--muted-foreground); font-size: 0.8rem; text-align: right; }
 
 .ruler, .lane {
   display: grid;

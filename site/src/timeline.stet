@@ -22,6 +22,9 @@ live first_beat = studio.attic.beat - studio.attic.beat % (@span / 4)
 live last_beat = @first_beat + @span
 live coming = Forecast(studio.attic, horizon)
 
+live has_idle_lane =
+  studio.layout.pans.any((number, _) => not @coming.spills.any(it => it.pan == number))
+
 pub view Timeline() {
   <section class="panel timeline" aria-label="Coming spills">
     <header>
@@ -33,13 +36,22 @@ pub view Timeline() {
     </header>
     if studio.layout.pans.size == 0 {
       <p class="nothing">
-        "Nothing will spill yet. Poke a hole in the roof, and put a pan under it."
+        if studio.layout.holes.size == 0 {
+          "Nothing will spill yet. Poke a hole in the roof, and put a pan under it."
+        } else {
+          "Nothing will spill yet. Put a pan under the drips."
+        }
       </p>
     } else {
       <Ruler/>
       for number in studio.layout.pans.keys().sorted() {
         pan = studio.layout.pans.get(number) else continue
         <Lane number={number} pan={pan}/>
+      }
+      if @has_idle_lane {
+        <p class="reach">
+          "“Not soon” means no spill was found. The page looked only {horizon} beats ahead."
+        </p>
       }
     }
   </section>

@@ -65,3 +65,21 @@ test "a lane names its next spill even if that's out of view, and takes a click 
   tab.click(css("[data-lane='2'] svg"))
   expect tab.texts(css(".advice p")) == ["Found no size that tips on beat 64."]
 }
+
+test "while a lane says not soon, the timeline says how far it looked" {
+  // The 33rd drip lands on beat 514, which comes into reach on beat 2.
+  tab = open_tab("/?attic=60-major-h0.16.0-h1.1.0-p1.0.0.tin.33.100.down-p2.0.1.tin.4.100.down")
+  reach = "“Not soon” means no spill was found. The page looked only 512 beats ahead."
+  tab.click("Play one beat")
+  expect tab.texts(css(".lane .next")) == ["not soon", "beat 5"] and tab.is_visible(reach)
+  tab.click("Play one beat")
+  expect tab.texts(css(".lane .next")) == ["beat 514", "beat 5"] and not tab.is_visible(reach)
+}
+
+test "a timeline with no pans asks only for what's missing" {
+  tab = open_tab("/?attic=60-major")
+  expect tab.texts(css(".nothing"))
+    == ["Nothing will spill yet. Poke a hole in the roof, and put a pan under it."]
+  tab.click("Poke a hole over column 1")
+  expect tab.texts(css(".nothing")) == ["Nothing will spill yet. Put a pan under the drips."]
+}
