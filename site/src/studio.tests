@@ -175,3 +175,13 @@ test "another attic opens with nothing selected, ringing or tipping" {
   tab.click("The staircase")
   expect leftovers.map(it => tab.count(it)) == [0, 0, 0]
 }
+
+test "Undo after opening another attic keeps that attic's beat and water" {
+  tab = open_tab("/")
+  tab.click("Attics")
+  tab.click("The staircase")
+  play_beats(tab, 4)
+  tab.click("Undo")
+  expect tab.count(css(".pan")) == 8 and tab.is_visible("Beat 4")
+  expect tab.texts(css(".tally dd")) == ["3", "0", "3", "0"]
+}
