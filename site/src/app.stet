@@ -1,6 +1,7 @@
 import widgets/toasts
 import widgets/tooltips
 import ./attic { Attic }
+import ./earlier_dialog { EarlierDialog }
 import ./help { Help }
 import ./inspector { Inspector }
 import ./saving
@@ -40,6 +41,7 @@ view Page() {
       <SoundPanel/>
     </div>
     <Help/>
+    <EarlierDialog/>
     <toasts.ToastList/>
     <tooltips.Tooltips/>
   </main>

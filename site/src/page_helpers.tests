@@ -14,3 +14,13 @@ pub FakeSpeaker is Speaker {
 pub fn play_beats(tab: BrowserTab, count: Int) {
   for _ in 0..count { tab.click("Play one beat") }
 }
+
+pub fn pick_attic(tab: BrowserTab, label: Str) {
+  tab.click("Attics")
+  tab.click(label)
+}
+
+pub fn code_shown(tab: BrowserTab) -> Text {
+  tab.click("Copy a link")
+  (tab.copied() else "").cut('=').1 else panic("no link was copied")
+}

@@ -1,20 +1,16 @@
 // Keeps the listener's piece in the browser, and passes pieces around as links.
 import browser
-import json { Json }
 import router
 import storage
 import widgets/toasts
+import ./earlier { Earlier, Entry, Name }
 import ./piece { Piece, Preset }
 import ./piece_code { decode, encode }
 import ./studio
 
-// The listener's pieces that others have been saved over, oldest first.
-data Earlier { codes: List<Text> = [] }
-Earlier is Json
-
 live saved = storage.slot("attic", "", on.outside_change: follow_other_tab())
-live earlier = storage.slot("earlier-attics", Earlier {})
-pub live earlier_pieces = @earlier.value.codes.filter_map(code => decode(code))
+live earlier = storage.slot("earlier-attics", Earlier())
+pub live earlier_entries = @earlier.value.entries()
 
 // Whether another piece has been opened since this tab last saved.
 var has_opened_another = false
@@ -54,9 +50,11 @@ fn save() {
 fn put_saved_aside() -> Bool {
   code = copy @saved.value
   if code.is_empty() or Preset.all.any(preset => decode(code) == preset.piece()) { return true }
-  @earlier.change(it => if not it.codes.has(code) { it.codes.push(code) })
+  @earlier.change(it => it.put_aside(code))
   not @earlier.has_failed
 }
+
+pub fn rename(entry: Entry, name: Name) { @earlier.change(it => it.rename(entry, name)) }
 
 // A link's piece isn't saved over the listener's own until it's changed.
 fn open_link(code: Str) {

@@ -1,11 +1,12 @@
 import random
-import test_tabs { BrowserTab, css, open_tab, role }
-import ./page_helpers { FakeSpeaker }
+import test_tabs { BrowserTab, css, open_tab }
+import ./page_helpers { FakeSpeaker, code_shown, pick_attic }
 import ./speaker { Speaker }
 
 with test_tabs, Speaker = FakeSpeaker {}
 
 const link = "/?attic=90-minor-h5.4.3-p1.2.5.tin.24.50.left"
+const attic_items = css("[role=menuitem]:not([aria-haspopup])")
 
 test "the attic is still there after a reload" {
   tab = open_tab("/")
@@ -75,22 +76,12 @@ test "once a link's attic is changed, its tab follows the others" {
   expect visitor.count(css(".hole")) == 3
 }
 
-fn pick_attic(tab: BrowserTab, label: Str) {
-  tab.click("Attics")
-  tab.click(label)
-}
-
-fn code_shown(tab: BrowserTab) -> Text {
-  tab.click("Copy a link")
-  (tab.copied() else "").cut('=').1 else panic("no link was copied")
-}
-
 // Every attic that the listener could get to on a later visit.
 fn codes_on_offer() -> List<Text> {
   tab = open_tab("/")
   var codes: List<Text> = [code_shown(tab)]
   tab.click("Attics")
-  labels = tab.texts(role(:menuitem))
+  labels = tab.texts(attic_items)
   tab.press("escape")
   for label in labels {
     pick_attic(tab, label)
@@ -146,7 +137,7 @@ test "no way of moving between attics and tabs loses one that was made" {
       }
       :pick => {
         tab.click("Attics")
-        labels = tab.texts(role(:menuitem))
+        labels = tab.texts(attic_items)
         tab.click(labels[dice.below(labels.size)])
       }
       :pick_and_undo => {
@@ -201,7 +192,7 @@ test "the menu lists each of the listener's earlier attics once, and no ready-ma
   tab.click("Put a pan on shelf 1, column 1")
   pick_attic(tab, "Downpour")
   tab.click("Attics")
-  expect tab.texts(role(:menuitem))[5..]
+  expect tab.texts(attic_items)[5..]
     == ["Your attic 1: 2 holes, 0 pans", "Your attic 2: 0 holes, 1 pan"]
 }
 

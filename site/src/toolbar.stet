@@ -1,7 +1,8 @@
 import icons { Icon }
 import widgets/menus
+import ./earlier_dialog
 import ./help
-import ./piece { Piece, Preset }
+import ./piece { Preset }
 import ./playback
 import ./saving
 import ./studio
@@ -80,16 +81,14 @@ view AtticsMenu() {
     for preset in Preset.all {
       <menus.MenuItem on.click={saving.open(preset.piece())}>{preset.label}</menus.MenuItem>
     }
-    for i, earlier in saving.earlier_pieces key i {
-      <menus.MenuItem on.click={saving.open(earlier)}>
-        "Your attic {i + 1}: {contents_of(earlier)}"
+    if not saving.earlier_entries.is_empty() {
+      <hr/>
+      <menus.MenuItem aria-haspopup="dialog" on.click={earlier_dialog.open()}>
+        <Icon name={icons.pencil}/>"Name or delete your attics…"
       </menus.MenuItem>
     }
+    for entry in saving.earlier_entries {
+      <menus.MenuItem on.click={saving.open(entry.piece)}><span class="own">{entry.label()}</span></menus.MenuItem>
+    }
   </menus.Menu>
-}
-
-fn contents_of(piece: Piece) -> Text {
-  holes = piece.layout.holes.size.with_noun("hole", "holes")
-  pans = piece.layout.pans.size.with_noun("pan", "pans")
-  "{holes}, {pans}"
 }
