@@ -37,3 +37,6 @@
   font-size: 1.2rem;
   font-weight: 500;
 }
+
+/* A question can quote a name that has no spaces. */
+dialog.confirm { overflow-wrap: anywhere; }

@@ -1,6 +1,8 @@
+import widgets/dialog
 import widgets/toasts
 import widgets/tooltips
 import ./attic { Attic }
+import ./earlier { Earlier }
 import ./earlier_dialog { EarlierDialog }
 import ./help { Help }
 import ./inspector { Inspector }
@@ -24,6 +26,10 @@ claim never uses saving.open except [toolbar.AtticsMenu, saving.open_link]
 // A piece that was opened in any other way would be saved over the listener's own.
 claim never uses studio.open except [saving.open]
 
+// An earlier attic is deleted only once the listener has said yes.
+claim before saving.delete(_) { dialog.confirm returned true }
+claim never uses Earlier.delete except [saving.delete]
+
 view Page() {
   <main class="dark" on.keydown={help.run_shortcut(event)}>
     <header>
@@ -42,6 +48,7 @@ view Page() {
     </div>
     <Help/>
     <EarlierDialog/>
+    <dialog.ConfirmDialog/>
     <toasts.ToastList/>
     <tooltips.Tooltips/>
   </main>

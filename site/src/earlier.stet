@@ -6,7 +6,8 @@ import ./piece_code { decode }
 
 pub const longest_name = 40
 
-// The codes are oldest first. Names are kept by position.
+// The codes are oldest first. A deleted one is left blank, so that a position means the same attic
+// in every tab, and is never used again. Names are kept by position.
 pub type Earlier { codes: List<Text> = [], names: Map<Int, Text> = Map() }
 pub Earlier is Json
 
@@ -23,11 +24,13 @@ pub fn Name.read(typed: Str) -> Name? {
 
 pub fn Earlier.new() -> Earlier { Earlier {} }
 
-// An attic that this version can't read has no number.
+// A deleted attic still takes up its number. One that this version can't read has none.
 pub fn Earlier.entries(self) -> List<Entry> {
   var entries = List<Entry>(), number = 0
   for position, code in @codes {
-    if decode(code) is some(piece) {
+    if code.is_empty() {
+      number += 1
+    } else if decode(code) is some(piece) {
       number += 1
       entries.push(Entry { position, code, piece, number, name: @names.get(position) })
     }
@@ -63,4 +66,21 @@ pub fn Earlier.rename(edit self, entry: Entry, name: Name) {
   } else {
     @names[entry.position] = name.text
   }
+}
+
+pub fn Earlier.delete(edit self, entry: Entry) {
+  claim @codes.size == old @codes.size
+
+  // That very attic goes, with its name, and every other keeps its position and its name.
+  claim every at in 0..@codes.size {
+    if at == entry.position and (old @codes)[at] == entry.code {
+      @codes[at].is_empty() and not @names.has(at)
+    } else {
+      @codes[at] == (old @codes)[at] and @names.get(at) == (old @names).get(at)
+    }
+  }
+
+  if not @has(entry) { return }
+  @codes[entry.position] = ""
+  _ = @names.swap_remove(entry.position)
 }

@@ -1,4 +1,4 @@
-// The dialog in which the listener looks after their earlier attics.
+// The dialog in which the listener names and deletes their earlier attics.
 import icons { Icon }
 import widgets/dialog
 import ./earlier { Entry, Name, longest_name }
@@ -8,12 +8,20 @@ var is_open = false
 
 pub fn open() { @is_open = true }
 
+action ask_to_delete(entry: Entry) {
+  skip if running
+
+  question = "Delete “{entry.label()}”?"
+  if await dialog.confirm(question, accept: "Delete", is_destructive: true) { saving.delete(entry) }
+}
+
 pub view EarlierDialog() {
   if @is_open {
     <dialog.Dialog aria-label="Your earlier attics" on.close={@is_open = false}>
       <h2>"Your earlier attics"</h2>
-      <ul class="list">
+      <ul class="list" aria-label="Earlier attics" tabindex="-1">
         for entry in saving.earlier_entries { <Row entry={entry}/> }
+        if saving.earlier_entries.is_empty() { <li class="muted">"There are none left."</li> }
       </ul>
       <footer><button on.click={@is_open = false}>"Close"</button></footer>
     </dialog.Dialog>
@@ -27,6 +35,9 @@ view Row(entry: Entry) {
     <div class="label">{entry.label()}</div>
     <button class="ghost icon" aria-label="Rename {entry.label()}" on.click={@is_renaming = true}>
       <Icon name={icons.pencil}/>
+    </button>
+    <button class="ghost icon" aria-label="Delete {entry.label()}" on.click={ask_to_delete(entry)}>
+      <Icon name={icons.trash_2}/>
     </button>
     if @is_renaming {
       <RenameDialog entry={entry} on.close={@is_renaming = false}/>

@@ -1,5 +1,5 @@
-import test_tabs { BrowserTab, css, open_tab, role }
-import ./page_helpers { FakeSpeaker, code_shown, pick_attic }
+import test_tabs { BrowserTab, browser_only, css, open_tab, role }
+import ./page_helpers { FakeSpeaker, code_shown, pick_attic, play_beats }
 import ./speaker { Speaker }
 
 with test_tabs, Speaker = FakeSpeaker {}
@@ -29,6 +29,13 @@ fn rename(tab: BrowserTab, title: Str, name: Str) {
   tab.click("Rename {label(title)}")
   tab.type("Name", name)
   tab.click("Save")
+}
+
+fn delete(tab: BrowserTab, title: Str) {
+  open_list(tab)
+  tab.click("Delete {label(title)}")
+  tab.click("Delete")
+  tab.click("Close")
 }
 
 fn tempo_of(tab: BrowserTab, title: Str) -> Text {
@@ -77,4 +84,126 @@ test "a list from before there were names has the same labels, and can be named"
   pick_attic(tab, "Drip: 1 hole, 0 pans")
   expect tab.value("Tempo") == "90"
   expect (tab.stored(:local, "earlier-attics") else "").contains("80-dorian")
+}
+
+test "deleting asks first, and changes no other label" {
+  tab = open_tab("/")
+  put_aside(tab, [100, 110, 120])
+  open_list(tab)
+  rename(tab, "Your attic 3", "  Slow tin  ")
+  tab.click("Delete {label("Your attic 1")}")
+  expect tab.is_visible("Delete “Your attic 1: 4 holes, 8 pans”?")
+  tab.click("Cancel")
+  expect listed(tab) == labels([1, 2]) + [label("Slow tin")]
+  tab.click("Close")
+
+  delete(tab, "Your attic 1")
+  tab.reload()
+  expect in_menu(tab) == [label("Your attic 2"), label("Slow tin")]
+  expect tempo_of(tab, "Your attic 2") == "110" and tempo_of(tab, "Slow tin") == "120"
+  open_list(tab)
+  rename(tab, "Slow tin", "")
+  expect listed(tab) == labels([2, 3])
+}
+
+test "a question that's left open deletes its own attic, after another tab deletes one" {
+  (first, second) = (open_tab("/"), open_tab("/"))
+  put_aside(first, [100, 110, 120])
+  open_list(first)
+  first.click("Delete {label("Your attic 2")}")
+  delete(second, "Your attic 1")
+  first.click("Delete")
+  expect listed(first) == labels([3]) and in_menu(second) == labels([3])
+  expect tempo_of(second, "Your attic 3") == "120"
+}
+
+test "a question about an attic that has gone deletes no newer one, even one just like it" {
+  (first, second) = (open_tab("/"), open_tab("/"))
+  put_aside(first, [100])
+  open_list(first)
+  first.click("Delete {label("Your attic 1")}")
+  delete(second, "Your attic 1")
+  expect first.has_text(css("dialog ul"), "There are none left.")
+  put_aside(second, [100, 110])
+  first.click("Delete")
+  expect listed(first) == labels([2, 3])
+}
+
+test "a name that's being typed stays with its attic, after another tab deletes one" {
+  (first, second) = (open_tab("/"), open_tab("/"))
+  put_aside(first, [100, 110, 120])
+  open_list(first)
+  first.click("Rename {label("Your attic 2")}")
+  first.type("Name", "Slow tin")
+  delete(second, "Your attic 1")
+  first.click("Save")
+  expect in_menu(second) == [label("Slow tin"), label("Your attic 3")]
+}
+
+test "naming and deleting keep an attic that this tab hasn't yet heard of" {
+  tab = open_tab("/")
+  tab.store(:local, "earlier-attics", `{"codes":["70-major"]}`)
+  open_list(tab)
+  (ask, accept) = each(("Rename", "Save"), ("Delete", "Delete"))
+  tab.click("{ask} Your attic 1: 0 holes, 0 pans")
+  tab.store(:local, "earlier-attics", `{"codes":["70-major","80-major"]}`, is_heard: false)
+  tab.click(accept)
+  tab.reload()
+  expect in_menu(tab).has("Your attic 2: 0 holes, 0 pans")
+}
+
+test "the open attic outlasts its entry, with its water and Undo, and is put aside again" {
+  tab = open_tab("/")
+  put_aside(tab, [100])
+  pick_attic(tab, label("Your attic 1"))
+  play_beats(tab, 10)
+  before = tab.screen()
+  open_list(tab)
+  rename(tab, "Your attic 1", "Slow tin")
+  for shortcut in ["r", "n", "p", "ctrl+z", "escape"] { tab.press(shortcut) }
+  delete(tab, "Slow tin")
+  expect in_menu(tab).is_empty() and tab.screen() == before
+  expect tab.value("Tempo") == "100" and tab.is_visible("Beat 10") and tab.is_enabled("Undo")
+
+  pick_attic(tab, "Downpour")
+  expect in_menu(tab) == labels([2]) and tempo_of(tab, "Your attic 2") == "100"
+}
+
+test "the keys alone can name and delete" {
+  browser_only()
+  tab = open_tab("/")
+  put_aside(tab, [100, 110])
+  tab.focus("Attics")
+  for key in ["enter", "n", "enter", "enter", "r", "n", "enter"] { tab.press(key) }
+  expect tab.is_focused("Rename {label("rn")}")
+  for key in ["tab", "enter"] { tab.press(key) }
+  expect tab.is_focused("Cancel")
+  for key in ["tab", "enter"] { tab.press(key) }
+  expect listed(tab) == labels([2]) and tab.is_focused(css("dialog ul"))
+  for key in ["n", "tab"] { tab.press(key) }
+  expect tab.is_focused("Rename {label("Your attic 2")}")
+  tab.press("escape")
+  expect tab.is_focused("Attics") and tab.is_visible("Beat 0")
+}
+
+test "on a phone, the last of 30 attics can be given the widest name, and deleted" {
+  set_time_limit(120s)
+  tab = open_tab("/")
+  tab.resize(340, 700)
+  codes = List.filled_by(30, i => "\"{100 + i}-major\"").join(",")
+  tab.store(:local, "earlier-attics", "\{\"codes\":[{codes}]}")
+  for target in ["Attics", "Name or delete your attics…", "Rename Your attic 30: 0 holes, 0 pans"] {
+    tab.tap(target)
+  }
+
+  name = "W".repeat(40)
+  tab.type("Name", name)
+  for target in ["Save", "Close", "Attics"] { tab.tap(target) }
+  expect not tab.overflows_horizontally(role(:menu))
+  tab.tap("Name or delete your attics…")
+  expect not tab.overflows_horizontally(css("dialog ul")) and tab.bounding_box("Close").y < 650.0
+  tab.tap("Delete {name}: 0 holes, 0 pans")
+  expect not tab.overflows_horizontally(css("dialog.confirm"))
+  tab.tap("Delete")
+  expect listed(tab).size == 29
 }

@@ -55,6 +55,7 @@ fn put_saved_aside() -> Bool {
 }
 
 pub fn rename(entry: Entry, name: Name) { @earlier.change(it => it.rename(entry, name)) }
+pub fn delete(entry: Entry) { @earlier.change(it => it.delete(entry)) }
 
 // A link's piece isn't saved over the listener's own until it's changed.
 fn open_link(code: Str) {
