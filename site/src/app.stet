@@ -21,10 +21,7 @@ with Speaker = WebSpeaker {}
 // just when it loads, and when the listener starts over or opens another piece.
 claim never uses Attic.new except [studio.first_attic, studio.start_over]
 claim never uses studio.start_over except [studio.open, toolbar.StartOver, help.run_shortcut]
-claim never uses saving.open except [toolbar.AtticsMenu, saving.open_link]
-
-// A piece that was opened in any other way would be saved over the listener's own.
-claim never uses studio.open except [saving.open]
+claim never uses studio.open except [toolbar.AtticsMenu, saving.open_link]
 
 // An earlier attic is deleted only once the listener has said yes.
 claim before saving.delete(_) { dialog.confirm returned true }

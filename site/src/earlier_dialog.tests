@@ -1,5 +1,5 @@
-import test_tabs { BrowserTab, browser_only, css, open_tab, role }
-import ./page_helpers { FakeSpeaker, code_shown, pick_attic, play_beats }
+import test_tabs { BrowserTab, css, open_tab, role }
+import ./page_helpers { FakeSpeaker, code_shown, delete_attic, open_list, pick_attic, play_beats }
 import ./speaker { Speaker }
 
 with test_tabs, Speaker = FakeSpeaker {}
@@ -15,7 +15,6 @@ fn put_aside(tab: BrowserTab, tempos: [Int]) {
   }
 }
 
-fn open_list(tab: BrowserTab) { pick_attic(tab, "Name or delete your attics…") }
 fn listed(tab: BrowserTab) -> List<Text> { tab.texts(css("dialog .label")) }
 
 fn in_menu(tab: BrowserTab) -> List<Text> {
@@ -31,12 +30,7 @@ fn rename(tab: BrowserTab, title: Str, name: Str) {
   tab.click("Save")
 }
 
-fn delete(tab: BrowserTab, title: Str) {
-  open_list(tab)
-  tab.click("Delete {label(title)}")
-  tab.click("Delete")
-  tab.click("Close")
-}
+fn delete(tab: BrowserTab, title: Str) { delete_attic(tab, label(title)) }
 
 fn tempo_of(tab: BrowserTab, title: Str) -> Text {
   pick_attic(tab, label(title))
@@ -170,7 +164,6 @@ test "the open attic outlasts its entry, with its water and Undo, and is put asi
 }
 
 test "the keys alone can name and delete" {
-  browser_only()
   tab = open_tab("/")
   put_aside(tab, [100, 110])
   tab.focus("Attics")
@@ -206,4 +199,32 @@ test "on a phone, the last of 30 attics can be given the widest name, and delete
   expect not tab.overflows_horizontally(css("dialog.confirm"))
   tab.tap("Delete")
   expect listed(tab).size == 29
+}
+
+test "an open attic whose entry was deleted is put aside when Undo or Redo brings another" {
+  tabs = [open_tab("/"), open_tab("/")]
+  put_aside(tabs[0], [100])
+  button = each("Undo", "Redo")
+  if button == "Undo" { pick_attic(tabs[0], label("Your attic 1")) } else { tabs[0].click("Undo") }
+  delete(tabs[each(0..2)], "Your attic 1")
+  tabs[0].click(button)
+  expect tabs[0].value("Tempo") == "168"
+  expect in_menu(tabs[0]) == labels([2]) and tempo_of(tabs[0], "Your attic 2") == "100"
+}
+
+test "a deleted entry doesn't come back when the open attic is only changed" {
+  tab = open_tab("/")
+  put_aside(tab, [100])
+  pick_attic(tab, label("Your attic 1"))
+  if each(true, false) {
+    pick_attic(tab, label("Your attic 1"))
+  } else {
+    tab.visit("/?attic=60-major")
+    tab.click("Undo")
+  }
+
+  delete(tab, "Your attic 1")
+  tab.type("Tempo", "101")
+  for button in ["Undo", "Redo"] { tab.click(button) }
+  expect in_menu(tab).is_empty()
 }

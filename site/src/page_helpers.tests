@@ -24,3 +24,10 @@ pub fn code_shown(tab: BrowserTab) -> Text {
   tab.click("Copy a link")
   (tab.copied() else "").cut('=').1 else panic("no link was copied")
 }
+
+pub fn open_list(tab: BrowserTab) { pick_attic(tab, "Name or delete your attics…") }
+
+pub fn delete_attic(tab: BrowserTab, label: Str) {
+  open_list(tab)
+  for button in ["Delete {label}", "Delete", "Close"] { tab.click(button) }
+}

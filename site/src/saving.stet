@@ -12,8 +12,8 @@ live saved = storage.slot("attic", "", on.outside_change: follow_other_tab())
 live earlier = storage.slot("earlier-attics", Earlier())
 pub live earlier_entries = @earlier.value.entries()
 
-// Whether another piece has been opened since this tab last saved.
-var has_opened_another = false
+// The id that the saved piece has in this tab's studio.
+var saved_id = 0
 
 // Whether this tab shows a link's piece, which hasn't been changed. The address can't tell, since
 // a damaged link stays there, and so does one that couldn't be copied.
@@ -26,23 +26,18 @@ task keep_saved {
     seen = copy studio.piece
     await until studio.piece != seen
     @is_visiting = false
-    if decode(@saved.value) != studio.piece { save() }
+    if decode(@saved.value) == studio.piece { @saved_id = studio.piece_id } else { save() }
 
     // A reload should now bring back the change, and not the link's piece.
     if router.query("attic") is not none { router.replace("?") }
   }
 }
 
-pub fn open(other: Piece) {
-  @has_opened_another = true
-  studio.open(other)
-}
-
 // Unless this piece is a change to the saved one, that one has to be put aside first.
 fn save() {
-  is_replacing = @has_opened_another or decode(@saved.value) is none
+  is_replacing = studio.piece_id != @saved_id or decode(@saved.value) is none
   if is_replacing and not put_saved_aside() { return }
-  @has_opened_another = false
+  @saved_id = studio.piece_id
   @saved.set(encode(studio.piece))
 }
 
@@ -61,7 +56,7 @@ pub fn delete(entry: Entry) { @earlier.change(it => it.delete(entry)) }
 fn open_link(code: Str) {
   if decode(code) is some(shared) {
     if shared == studio.piece { return }
-    open(shared)
+    studio.open(shared)
     @is_visiting = true
     toasts.show("This attic came from a link. Undo goes back to yours.")
   } else {

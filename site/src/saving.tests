@@ -1,6 +1,6 @@
 import random
 import test_tabs { BrowserTab, css, open_tab }
-import ./page_helpers { FakeSpeaker, code_shown, pick_attic }
+import ./page_helpers { FakeSpeaker, code_shown, delete_attic, pick_attic }
 import ./speaker { Speaker }
 
 with test_tabs, Speaker = FakeSpeaker {}
@@ -111,6 +111,7 @@ type Step =
   | change
   | pick
   | pick_and_undo
+  | pick_and_delete
   | undo_and_redo
   | friends_link
   | own_link
@@ -143,6 +144,13 @@ test "no way of moving between attics and tabs loses one that was made" {
       :pick_and_undo => {
         pick_attic(tab, "A bare attic")
         if code_shown(tab) != before { tab.click("Undo") }
+      }
+      :pick_and_delete => {
+        tab.click("Attics")
+        label = tab.texts(attic_items).last() else panic("the menu is empty")
+        tab.click(label)
+        if label.starts_with("Your attic") { delete_attic(tab, label) }
+        if code_shown(tab) != before and dice.below(2) == 0 { tab.click("Undo") }
       }
       :undo_and_redo => if tab.is_enabled("Undo") {
         tab.click("Undo")

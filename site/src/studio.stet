@@ -21,12 +21,20 @@ pub var tuning = first_piece.tuning
 pub var struck_on = Map<PanNumber, Int>()
 pub var tipped_on = Map<PanNumber, Int>()
 
-pub var history = undo.History<Piece>.new()
+// Each piece that's opened gets a new id, which it keeps through changes, Undo and Redo. That tells
+// a change to a piece from another one taking its place.
+pub var piece_id = 0
+var last_piece_id = 0
+
+pub data Version { piece: Piece, id: Int }
+
+pub var history = undo.History<Version>.new()
 var last_knob: Knob? = none
 var last_selected: Item? = none
 
 pub live layout = @attic.layout
 pub live piece = Piece { layout: @layout, tempo: @tempo, tuning: @tuning }
+live version = Version { piece: @piece, id: @piece_id }
 
 pub live selected: Item? = if @last_selected is some(item) and has_item(@layout, item) {
   item
@@ -48,7 +56,11 @@ pub fn start_over() {
 }
 
 pub fn open(other: Piece) {
-  change_to(other)
+  if other != @piece {
+    change_to(other)
+    @piece_id = new_piece_id()
+  }
+
   start_over()
   select(none)
 }
@@ -61,7 +73,12 @@ pub fn restore(saved: Piece) {
 
 pub fn let_undo_return_to(saved: Piece) {
   @history.clear()
-  @history.record(saved)
+  @history.record(Version { piece: saved, id: new_piece_id() })
+}
+
+fn new_piece_id() -> Int {
+  @last_piece_id += 1
+  @last_piece_id
 }
 
 pub fn select(item: Item?) { @last_selected = item }
@@ -103,18 +120,23 @@ pub fn set_tempo(tempo: Tempo) { change_to(Piece { ..@piece, tempo }, knob: :tem
 pub fn set_tuning(tuning: Tuning) { change_to(Piece { ..@piece, tuning }) }
 
 pub fn undo_change() {
-  var earlier = copy @piece
-  if @history.undo(edit earlier) { put_in_place(earlier) }
+  var earlier = copy @version
+  if @history.undo(edit earlier) { return_to(earlier) }
 }
 
 pub fn redo_change() {
-  var later = copy @piece
-  if @history.redo(edit later) { put_in_place(later) }
+  var later = copy @version
+  if @history.redo(edit later) { return_to(later) }
+}
+
+fn return_to(other: Version) {
+  put_in_place(other.piece)
+  @piece_id = other.id
 }
 
 fn change_to(changed: Piece, knob: Knob? = none) {
   if changed == @piece { return }
-  if knob is none or knob != @last_knob { @history.record(@piece) }
+  if knob is none or knob != @last_knob { @history.record(@version) }
   put_in_place(changed)
   @last_knob = knob
 }

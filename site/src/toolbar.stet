@@ -79,7 +79,7 @@ view AtticsMenu() {
       "Attics"
     }
     for preset in Preset.all {
-      <menus.MenuItem on.click={saving.open(preset.piece())}>{preset.label}</menus.MenuItem>
+      <menus.MenuItem on.click={studio.open(preset.piece())}>{preset.label}</menus.MenuItem>
     }
     if not saving.earlier_entries.is_empty() {
       <hr/>
@@ -88,7 +88,7 @@ view AtticsMenu() {
       </menus.MenuItem>
     }
     for entry in saving.earlier_entries {
-      <menus.MenuItem on.click={saving.open(entry.piece)}><span class="own">{entry.label()}</span></menus.MenuItem>
+      <menus.MenuItem on.click={studio.open(entry.piece)}><span class="own">{entry.label()}</span></menus.MenuItem>
     }
   </menus.Menu>
 }
