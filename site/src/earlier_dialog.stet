@@ -19,7 +19,7 @@ pub view EarlierDialog() {
   if @is_open {
     <dialog.Dialog aria-label="Your earlier attics" on.close={@is_open = false}>
       <h2>"Your earlier attics"</h2>
-      <ul class="list" aria-label="Earlier attics" tabindex="-1">
+      <ul class="list" aria-label="Earlier attics" tabindex="-1" autofocus>
         for entry in saving.earlier_entries { <Row entry={entry}/> }
         if saving.earlier_entries.is_empty() { <li class="muted">"There are none left."</li> }
       </ul>

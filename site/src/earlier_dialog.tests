@@ -167,7 +167,7 @@ test "the keys alone can name and delete" {
   tab = open_tab("/")
   put_aside(tab, [100, 110])
   tab.focus("Attics")
-  for key in ["enter", "n", "enter", "enter", "r", "n", "enter"] { tab.press(key) }
+  for key in ["enter", "n", "enter", "tab", "enter", "r", "n", "enter"] { tab.press(key) }
   expect tab.is_focused("Rename {label("rn")}")
   for key in ["tab", "enter"] { tab.press(key) }
   expect tab.is_focused("Cancel")
