@@ -228,3 +228,16 @@ test "a deleted entry doesn't come back when the open attic is only changed" {
   for button in ["Undo", "Redo"] { tab.click(button) }
   expect in_menu(tab).is_empty()
 }
+
+test "an earlier attic that's open from a link is put aside again too, and a stranger's isn't" {
+  tab = open_tab("/")
+  tab.type("Tempo", "100")
+  link = "/?attic={code_shown(tab)}"
+  pick_attic(tab, "Evening shower")
+  pick_attic(open_tab("/?attic=60-major"), "Evening shower")
+  visitor = open_tab(link)
+  delete([tab, visitor][each(0..2)], "Your attic 1")
+  expect in_menu(tab).is_empty()
+  if each(true, false) { pick_attic(visitor, "Downpour") } else { visitor.click("Undo") }
+  expect in_menu(tab) == labels([2]) and tempo_of(tab, "Your attic 2") == "100"
+}

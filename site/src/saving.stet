@@ -24,7 +24,15 @@ task keep_saved {
   if router.query("attic") is some(code) { open_link(code) }
   loop {
     seen = copy studio.piece
+    seen_id = studio.piece_id
+    listed_code = copy @earlier_entries.first_where(entry => entry.piece == seen)?.code
     await until studio.piece != seen
+
+    // An earlier attic that's open from a link isn't saved, and its entry may have been deleted.
+    if @is_visiting and studio.piece_id != seen_id and listed_code is some(code) {
+      @earlier.change(it => it.put_aside(code))
+    }
+
     @is_visiting = false
     if decode(@saved.value) == studio.piece { @saved_id = studio.piece_id } else { save() }
 
