@@ -45,10 +45,18 @@ pub fn Entry.label(self) -> Text {
   "{@name else "Your attic {@number}"}: {holes}, {pans}"
 }
 
-pub fn Earlier.put_aside(edit self, code: Str) {
-  claim @codes.has(code) and @codes.starts_with(old @codes) and @names == old @names
+// Returns its position.
+pub fn Earlier.put_aside(edit self, code: Str) -> ignorable Int {
+  claim @codes.get(result) == code and @codes.starts_with(old @codes) and @names == old @names
 
-  if not @codes.has(code) { @codes.push(code) }
+  if @codes.find(code) is some(position) { return position }
+  @codes.push(code)
+  @codes.size - 1
+}
+
+// Whether an attic that was put aside at this position has gone without being deleted.
+pub fn Earlier.has_lost(self, position: Int, code: Str) -> Bool {
+  not @codes.has(code) and @codes.get(position) != ""
 }
 
 // Another tab may have changed the list since the entry was read from it.

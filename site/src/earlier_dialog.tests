@@ -241,3 +241,16 @@ test "an earlier attic that's open from a link is put aside again too, and a str
   if each(true, false) { pick_attic(visitor, "Downpour") } else { visitor.click("Undo") }
   expect in_menu(tab) == labels([2]) and tempo_of(tab, "Your attic 2") == "100"
 }
+
+test "an attic that's put aside outlasts another tab's delete at the same instant" {
+  tab = open_tab("/")
+  put_aside(tab, [100, 110])
+
+  // The other tab hadn't seen the second attic when it deleted the first.
+  tab.store(:local, "earlier-attics", `{"codes":[""]}`)
+  expect in_menu(open_tab("/")) == labels([2]) and tempo_of(tab, "Your attic 2") == "110"
+
+  // It doesn't outlast clearing the browser's data.
+  tab.store(:local, "earlier-attics", none)
+  expect in_menu(tab).is_empty()
+}

@@ -9,11 +9,14 @@ import ./piece_code { decode, encode }
 import ./studio
 
 live saved = storage.slot("attic", "", on.outside_change: follow_other_tab())
-live earlier = storage.slot("earlier-attics", Earlier())
+live earlier = storage.slot("earlier-attics", Earlier(), on.outside_change: mend_earlier())
 pub live earlier_entries = @earlier.value.entries()
 
 // The id that the saved piece has in this tab's studio.
 var saved_id = 0
+
+// The position and code of the attic that this tab last put aside.
+var last_put_aside: (Int, Text)? = none
 
 // Whether this tab shows a link's piece, which hasn't been changed. The address can't tell, since
 // a damaged link stays there, and so does one that couldn't be copied.
@@ -30,7 +33,7 @@ task keep_saved {
 
     // An earlier attic that's open from a link isn't saved, and its entry may have been deleted.
     if @is_visiting and studio.piece_id != seen_id and listed_code is some(code) {
-      @earlier.change(it => it.put_aside(code))
+      put_aside(code)
     }
 
     @is_visiting = false
@@ -53,8 +56,18 @@ fn save() {
 fn put_saved_aside() -> Bool {
   code = copy @saved.value
   if code.is_empty() or Preset.all.any(preset => decode(code) == preset.piece()) { return true }
-  @earlier.change(it => it.put_aside(code))
+  put_aside(code)
   not @earlier.has_failed
+}
+
+fn put_aside(code: Str) { @last_put_aside = (@earlier.change(it => it.put_aside(code)), code) }
+
+// Storage has no lock, so a tab that saves the list at the same instant can leave out the attic
+// that this one added. If the whole list has gone, the listener has cleared it.
+fn mend_earlier() {
+  if @earlier.found is none { @last_put_aside = none }
+  (position, code) = @last_put_aside else return
+  if @earlier.value.has_lost(position, code) { put_aside(code) }
 }
 
 pub fn rename(entry: Entry, name: Name) { @earlier.change(it => it.rename(entry, name)) }
