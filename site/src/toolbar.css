@@ -8,7 +8,7 @@
 }
 
 .tools { margin-left: auto; }
-.own { white-space: normal; overflow-wrap: anywhere; }
+.own { padding-block: 0.3rem; white-space: normal; overflow-wrap: anywhere; }
 
 @media (width < 40rem) {
   .tools { flex: 1 0 100%; justify-content: space-between; }
