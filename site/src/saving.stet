@@ -28,13 +28,11 @@ task keep_saved {
   loop {
     seen = copy studio.piece
     seen_id = studio.piece_id
-    listed_code = copy @earlier_entries.first_where(entry => entry.piece == seen)?.code
+    visited = visited_entry()
     await until studio.piece != seen
 
     // An earlier attic that's open from a link isn't saved, and its entry may have been deleted.
-    if @is_visiting and studio.piece_id != seen_id and listed_code is some(code) {
-      put_aside(code)
-    }
+    if visited is some(entry) and studio.piece_id != seen_id { put_aside(entry.code) }
 
     @is_visiting = false
     if decode(@saved.value) == studio.piece { @saved_id = studio.piece_id } else { save() }
@@ -42,6 +40,11 @@ task keep_saved {
     // A reload should now bring back the change, and not the link's piece.
     if router.query("attic") is not none { router.replace("?") }
   }
+}
+
+fn visited_entry() -> Entry? {
+  if not @is_visiting { return none }
+  @earlier_entries.first_where(entry => entry.piece == studio.piece)
 }
 
 // Unless this piece is a change to the saved one, that one has to be put aside first.
