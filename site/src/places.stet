@@ -28,10 +28,10 @@ pub fn Place.row_and_column(self) -> (Int, Column) {
 }
 
 pub table Direction | rows: Int | columns: Int {
-  left | 0 | -1
-  right | 0 | 1
-  up | -1 | 0
-  down | 1 | 0
+  left              | 0         | -1
+  right             | 0         | 1
+  up                | -1        | 0
+  down              | 1         | 0
 }
 
 // Returns none if that's outside the attic.

@@ -63,7 +63,9 @@ fn put_saved_aside() -> Bool {
   not @earlier.has_failed
 }
 
-fn put_aside(code: Str) { @last_put_aside = (@earlier.change(it => it.put_aside(code)), code) }
+fn put_aside(code: Str) {
+  @last_put_aside = (@earlier.change(it => it.put_aside(code)), code)
+}
 
 // Storage has no lock, so a tab that saves the list at the same instant can leave out the attic
 // that this one added. If the whole list has gone, the listener has cleared it.

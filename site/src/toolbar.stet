@@ -88,7 +88,9 @@ view AtticsMenu() {
       </menus.MenuItem>
     }
     for entry in saving.earlier_entries {
-      <menus.MenuItem on.click={studio.open(entry.piece)}><span class="own">{entry.label()}</span></menus.MenuItem>
+      <menus.MenuItem on.click={studio.open(entry.piece)}>
+        <span class="own">{entry.label()}</span>
+      </menus.MenuItem>
     }
   </menus.Menu>
 }
