@@ -5,6 +5,7 @@ pub const shelf_count = 4
 pub const smallest_size = 4
 pub const largest_size = 64
 pub const longest_gap = 16
+pub const latest_cue = 512
 
 pub type Column = Int where 0 <= it < column_count
 
@@ -50,12 +51,16 @@ pub type TippingPoint = Int where 10 <= it <= 100
 // A pan keeps its number when it's moved, which is how its water follows it.
 pub type PanNumber = Int where 1 <= it <= column_count * shelf_count
 
+// A beat on which the listener wants a pan to tip.
+pub type Cue = Int where 1 <= it <= latest_cue
+
 pub data Pan {
   spot: Spot,
   metal: Metal = :copper,
   size: PanSize = 16,
   tipping_point: TippingPoint = 75,
   pour: Pour = :down,
+  cue: Cue? = none,
 }
 
 // The fewest drops that tip the pan.

@@ -1,7 +1,9 @@
 // A piece as a short text, for links and for the browser's storage. The tempo and the tuning come
-// first, and then each hole and pan, as in "168-major-h1.4.0-p1.0.1.copper.24.50.right".
+// first, and then each hole and pan, as in "168-major-h1.4.0-p1.0.1.copper.24.50.right". A pan
+// that has a cue ends with it, as in ".right.96".
 import ./layout {
-  Column, Delay, Gap, Hole, Layout, Metal, Pan, PanNumber, PanSize, Pour, Shelf, Spot, TippingPoint,
+  Column, Cue, Delay, Gap, Hole, Layout, Metal, Pan, PanNumber, PanSize, Pour, Shelf, Spot,
+  TippingPoint,
 }
 import ./piece { Piece, Tempo }
 import ./pitch { Tuning }
@@ -12,6 +14,7 @@ pub fn encode(piece: Piece) -> Text {
   for number, pan in piece.layout.pans {
     code.add("-p{number}.{pan.spot.shelf}.{pan.spot.column}")
     code.add(".{pan.metal.name}.{pan.size}.{pan.tipping_point}.{pan.pour.name}")
+    if pan.cue is some(cue) { code.add(".{cue}") }
   }
 
   code
@@ -44,8 +47,14 @@ fn decode_hole(fields: Str) -> (Column, Hole)? {
 }
 
 fn decode_pan(fields: Str) -> (PanNumber, Pan)? {
-  [number, shelf, column, metal, size, tipping_point, pour] =
-    fields.split('.').list() else return none
+  parts = fields.split('.').list()
+  [number, shelf, column, metal, size, tipping_point, pour, ..] = parts else return none
+  cue: Cue? = match parts[7..] {
+    [] => none
+    [beat] => try Cue.of(try beat.to_int())
+    else => return none
+  }
+
   pan = Pan {
     spot: Spot {
       shelf: try Shelf.of(try shelf.to_int()),
@@ -55,6 +64,7 @@ fn decode_pan(fields: Str) -> (PanNumber, Pan)? {
     size: try PanSize.of(try size.to_int()),
     tipping_point: try TippingPoint.of(try tipping_point.to_int()),
     pour: try Pour.from_name(pour),
+    cue,
   }
 
   (try PanNumber.of(try number.to_int()), pan)

@@ -22,6 +22,8 @@ test "a link that has been sent goes on meaning the same" {
   layout = layout_of([(5, Hole { gap: 4, delay: 3 })], [pan])
   expect decode("90-minor-h5.4.3-p1.2.5.tin.24.50.left")
     == Piece { layout, tempo: 90, tuning: :minor }
+  expect decode("90-minor-p1.2.5.tin.24.50.left.512")?.layout
+    == layout_of([], [Pan { ..pan, cue: 512 }])
 }
 
 test "a damaged code is refused" {
@@ -38,6 +40,10 @@ test "a damaged code is refused" {
     "90-minor-p1.2.5.tin.24.50",
     "90-minor-p1.4.5.tin.24.50.left",
     "90-minor-p1.2.5.tin.65.50.left",
+    "90-minor-p1.2.5.tin.24.50.left.",
+    "90-minor-p1.2.5.tin.24.50.left.0",
+    "90-minor-p1.2.5.tin.24.50.left.513",
+    "90-minor-p1.2.5.tin.24.50.left.96.97",
     "90-minor-p1.2.5.tin.24.50.left-p2.2.5.tin.24.50.left",
     "90-minor-p1.2.5.tin.24.50.left-p1.3.5.tin.24.50.left",
   )

@@ -114,3 +114,13 @@ test "each drip or splash rings just once on its beat" (holes: (Hole, Hole), pan
       == report.strikes.map(it => it.fall.column)
   }
 }
+
+test "cues change no water or sound" (holes: (Hole, Hole), pans: List<Pan>) {
+  var cued = Attic(crowded_layout(holes, pans))
+  var plain = Attic(crowded_layout(holes, pans.map(pan => Pan { ..pan, cue: none })))
+  for _ in 0..40 {
+    (report, plain_report) = (cued.advance(), plain.advance())
+    expect report == plain_report
+    expect sounds_of(report, cued, :major) == sounds_of(plain_report, plain, :major)
+  }
+}
