@@ -1,5 +1,5 @@
 // Asks which beat a pan should tip on, and offers a size that does it.
-import ./layout { Pan, PanNumber }
+import ./layout { Cue, Pan, PanNumber, latest_cue }
 import ./studio
 import ./suggestion { horizon, reachable_beats, suggest_size }
 
@@ -17,6 +17,7 @@ pub view Aim(number: PanNumber, pan: Pan) {
     <label>
       "Tip it on beat" <input inputmode="numeric" autocomplete="off" value={edit @typed}/>
     </label>
+    <KeepAsCue key={@typed} number={number} pan={pan}/>
     <div class="advice" role="status">
       match @wanted_beat {
         none if @typed.is_blank() => <p>
@@ -37,6 +38,25 @@ pub view Aim(number: PanNumber, pan: Pan) {
       }
     </div>
   </div>
+}
+
+view KeepAsCue(number: PanNumber, pan: Pan) {
+  var is_refused = false
+
+  fn keep() {
+    if @wanted_beat is some(beat) and Cue.of(beat) is some(cue) {
+      studio.set_pan(number, Pan { ..pan, cue })
+    } else {
+      @is_refused = true
+    }
+  }
+
+  <button class="keep small" on.click={keep()}>"Keep as a cue"</button>
+  if @is_refused {
+    <p class="danger" role="alert">
+      "That wasn't kept. A cue is a whole number, from 1 to {latest_cue}."
+    </p>
+  }
 }
 
 // It's worked out afresh on every beat, since the pan goes on filling while the listener decides.

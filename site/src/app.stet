@@ -2,6 +2,7 @@ import widgets/dialog
 import widgets/toasts
 import widgets/tooltips
 import ./attic { Attic }
+import ./cues
 import ./earlier { Earlier }
 import ./earlier_dialog { EarlierDialog }
 import ./help { Help }
@@ -18,8 +19,9 @@ import ./toolbar { PieceTools, Transport }
 with Speaker = WebSpeaker {}
 
 // An Attic can't lose a drop, so the page could only lose one by making a new Attic. It does that
-// just when it loads, and when the listener starts over or opens another piece.
-claim never uses Attic.new except [studio.first_attic, studio.start_over]
+// just when it loads, and when the listener starts over or opens another piece. Cues are judged
+// in a dry attic too, but only its reports come out.
+claim never uses Attic.new except [studio.first_attic, studio.start_over, cues.reports_from_start]
 claim never uses studio.start_over except [studio.open, toolbar.StartOver, help.run_shortcut]
 claim never uses studio.open except [toolbar.AtticsMenu, saving.open_link]
 

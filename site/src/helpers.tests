@@ -1,5 +1,5 @@
 import ./attic { Attic }
-import ./layout { Column, Hole, Layout, Pan, PanSize, Pour, Shelf, Spot }
+import ./layout { Column, Cue, Hole, Layout, Pan, PanNumber, PanSize, Pour, Shelf, Spot }
 
 // A copper pan that tips when it's full to the brim.
 pub fn pan_on(shelf: Shelf, column: Column, size: PanSize, pour: Pour = :down) -> Pan {
@@ -26,6 +26,12 @@ pub fn crowded_layout(holes: (Hole, Hole), pans: [Pan]) -> Layout {
 // Each spill takes two beats to reach pan 2, which tips at every second one: on 18, 34 and so on.
 pub fn cascade() -> Layout {
   layout_of([(2, Hole { gap: 2 })], [pan_on(0, 2, 4, pour: :right), pan_on(2, 3, 6)])
+}
+
+pub fn with_cue(layout: Layout, number: PanNumber, cue: Cue) -> Layout {
+  var cued = layout
+  cued.put_pan(number, Pan { ..layout.pans[number], cue })
+  cued
 }
 
 pub fn attic_after(beats: Int, layout: Layout) -> Attic {

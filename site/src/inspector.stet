@@ -1,6 +1,7 @@
 // The settings of the selected hole or pan.
 import icons { Icon }
 import ./aim { Aim }
+import ./cue_panel { CuePanel }
 import ./layout {
   Column, Hole, Metal, Pan, PanNumber, Pour, largest_size, longest_gap, smallest_size,
 }
@@ -117,6 +118,7 @@ view PanSettings(number: PanNumber, pan: Pan) {
     </div>
   </div>
   <Aim number={number} pan={pan}/>
+  <CuePanel number={number} pan={pan}/>
 }
 
 fn summary_of(number: PanNumber, pan: Pan) -> Text {

@@ -31,3 +31,9 @@ pub fn delete_attic(tab: BrowserTab, label: Str) {
   open_list(tab)
   for button in ["Delete {label}", "Delete", "Close"] { tab.click(button) }
 }
+
+pub fn give_cue(tab: BrowserTab, number: Int, beat: Int) {
+  tab.click("Select pan {number}")
+  tab.type("Tip it on beat", "{beat}")
+  tab.click("Keep as a cue")
+}

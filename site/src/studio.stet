@@ -1,6 +1,7 @@
 // The piece that's being played, the water in its attic, and every way of changing them.
 import extra/undo
 import ./attic { Attic, Report }
+import ./cues { pans_on_cue }
 import ./layout { Column, Hole, PanNumber, Pan }
 import ./piece { Piece, Preset, Tempo }
 import ./pitch { Tuning }
@@ -33,6 +34,7 @@ var last_knob: Knob? = none
 var last_selected: Item? = none
 
 pub live layout = @attic.layout
+pub live on_cue = pans_on_cue(@layout)
 pub live piece = Piece { layout: @layout, tempo: @tempo, tuning: @tuning }
 live version = Version { piece: @piece, id: @piece_id }
 

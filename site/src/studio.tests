@@ -1,5 +1,5 @@
 import test_tabs { BrowserTab, css, open_tab }
-import ./page_helpers { FakeSpeaker, play_beats }
+import ./page_helpers { FakeSpeaker, give_cue, play_beats }
 import ./speaker { Speaker }
 
 with test_tabs, Speaker = FakeSpeaker {}
@@ -82,6 +82,7 @@ type Edit =
   | tipping_point
   | pour
   | suggested_size
+  | cue
   | tempo
   | tuning
 
@@ -104,6 +105,7 @@ fn make(tab: BrowserTab, change: Edit) {
       tab.type("Tip it on beat", "11")
       tab.click("Use size 8")
     }
+    :cue => give_cue(tab, 2, 40)
     :tempo => tab.type("Tempo", "200")
     :tuning => tab.type("Tuning", "Untuned")
   }

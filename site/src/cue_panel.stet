@@ -1,0 +1,30 @@
+// A pan's cue, in its settings.
+import ./layout { Cue, Pan, PanNumber }
+import ./studio
+
+pub view CuePanel(number: PanNumber, pan: Pan) {
+  <div class="cue" id="cue" role="group" aria-label="Cue" tabindex="-1">
+    <header>
+      <p role="status">
+        if pan.cue is some(cue) { <CueStatus number={number} cue={cue}/> } else { "No cue" }
+      </p>
+      if pan.cue is not none {
+        <button class="ghost small" on.click={studio.set_pan(number, Pan { ..pan, cue: none })}>
+          "Remove the cue"
+        </button>
+      }
+    </header>
+    <small>
+      "A cue is met if the pan, with the present settings, would tip on that beat after Start over. "
+      "The present beat and water don't matter."
+    </small>
+  </div>
+}
+
+pub view CueStatus(number: PanNumber, cue: Cue) {
+  live is_met = studio.on_cue.has(number)
+
+  <span class="cue-status" class.success={@is_met} class.danger={not @is_met}>
+    "Cue {cue}: {if @is_met { "met" } else { "missed" }}"
+  </span>
+}

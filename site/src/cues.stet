@@ -1,0 +1,34 @@
+// Which cues are met. They're judged from a dry start, so they depend on nothing but the layout.
+import ./attic { Attic, Report }
+import ./forecast { coming_reports, report_on }
+import ./layout { Layout, PanNumber }
+
+// Whether this pan has a cue, and would tip on it after Start over.
+pub spec fn is_met(layout: Layout, number: PanNumber) -> Bool {
+  layout.pans.get(number) is some(pan)
+    and pan.cue is some(cue)
+    and report_on(Attic(layout), cue).spills.any(spill => spill.pan == number)
+}
+
+// The dry attic never leaves this function, so it can't take the place of the listener's.
+pub fn reports_from_start(layout: Layout, count: Size) -> List<Report> {
+  coming_reports(Attic(layout), count)
+}
+
+pub fn pans_on_cue(layout: Layout) -> Set<PanNumber> {
+  claim every number: PanNumber { result.has(number) == is_met(layout, number) }
+
+  var last_cue = 0
+  for _, pan in layout.pans {
+    if pan.cue is some(cue) { last_cue = max(last_cue, cue) }
+  }
+
+  reports = reports_from_start(layout, last_cue)
+  var met = Set<PanNumber>()
+  for number, pan in layout.pans {
+    cue = pan.cue else continue
+    if reports[cue - 1].spills.any(spill => spill.pan == number) { met.add(number) }
+  }
+
+  met
+}
