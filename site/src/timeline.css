@@ -14,6 +14,9 @@ select { width: auto; margin-left: auto; }
   font-variant-numeric: tabular-nums;
 }
 
+.cued :is(.ruler, .lane) { grid-template-columns: 4.8rem minmax(0, 1fr) 4.2rem 6.8rem; }
+.lane :global(.cue-status) { text-align: right; }
+
 .ruler { margin-top: 0.2rem; color: var(--muted-foreground); font-size: 0.7rem; }
 .marks { display: grid; grid-template-columns: repeat(8, minmax(0, 1fr)); }
 .marks span { padding-left: 0.2rem; border-left: 1px solid var(--line); }
@@ -60,12 +63,16 @@ path { vector-effect: non-scaling-stroke; }
 .level { fill: var(--water); opacity: 0.3; }
 .reachable { stroke: var(--lamp); stroke-width: 1.5; opacity: 0.8; }
 .wanted { stroke: var(--lamp); stroke-width: 1.5; stroke-dasharray: 3; }
+.cue-mark { stroke: var(--destructive); stroke-width: 3; }
+.cue-mark.met { stroke: var(--success); }
 .playhead { stroke: white; stroke-width: 1.5; }
 .spills { stroke: var(--metal); stroke-width: 9; stroke-linecap: round; }
 
 @media (width < 40rem) {
   .timeline { --names: 1.5rem; padding-inline: 0.6rem; }
   header p { flex-basis: 100%; order: 1; }
+  .cued :is(.ruler, .lane) { grid-template-columns: var(--names) minmax(0, 1fr) 4.2rem; row-gap: 0; }
+  .lane :global(.cue-status) { grid-column: 2; text-align: left; }
   .metal { display: none; }
   .marks span:nth-child(even) { visibility: hidden; }
   svg { height: 2rem; }

@@ -1,5 +1,6 @@
 // The coming beats, with a lane for each pan that shows its water rising and each spill.
 import ./aim
+import ./cue_panel { CueStatus }
 import ./forecast { Forecast }
 import ./layout { Pan, PanNumber }
 import ./studio
@@ -25,8 +26,10 @@ live coming = Forecast(studio.attic, horizon)
 live has_idle_lane =
   studio.layout.pans.any((number, _) => not @coming.spills.any(it => it.pan == number))
 
+live has_cues = studio.layout.pans.any((_, pan) => pan.cue is not none)
+
 pub view Timeline() {
-  <section class="panel timeline" aria-label="Coming spills">
+  <section class="panel timeline" class.cued={@has_cues} aria-label="Coming spills">
     <header>
       <h2>"Coming spills"</h2>
       <p>"Each dot is a spill. Click a lane where you'd like one."</p>
@@ -80,6 +83,7 @@ view Lane(number: PanNumber, pan: Pan) {
     <span class="next">
       if @spill_beats.first() is some(beat) { "beat {beat}" } else { "not soon" }
     </span>
+    if pan.cue is some(cue) { <CueStatus number={number} cue={cue}/> }
   </div>
 }
 
@@ -109,6 +113,13 @@ view Track(number: PanNumber, pan: Pan, spill_beats: [Int], is_selected: Bool) {
       }
       if aim.wanted_beat is some(beat) {
         <path class="wanted" d={uprights([beat], 0, lane_height)}/>
+      }
+      if pan.cue is some(cue) {
+        <path
+          class="cue-mark"
+          class.met={studio.on_cue.has(number)}
+          d={uprights([cue], 0, lane_height)}
+        />
       }
       <path class="playhead" d={uprights([studio.attic.beat], 0, lane_height)}/>
       <path class="spills" d={uprights(spill_beats, spill_y, spill_y)}/>

@@ -1,5 +1,5 @@
 import test_tabs { css, open_tab, wait }
-import ./page_helpers { FakeSpeaker }
+import ./page_helpers { FakeSpeaker, give_cue }
 import ./speaker { Speaker }
 
 with test_tabs, Speaker = FakeSpeaker {}
@@ -82,4 +82,22 @@ test "a timeline with no pans asks only for what's missing" {
     == ["Nothing will spill yet. Poke a hole in the roof, and put a pan under it."]
   tab.click("Poke a hole over column 1")
   expect tab.texts(css(".nothing")) == ["Nothing will spill yet. Put a pan under the drips."]
+}
+
+test "a lane says whether its cue is met, and marks the beat while that's in view" {
+  tab = open_tab("/")
+  give_cue(tab, 5, 96)
+  give_cue(tab, 8, 400)
+  tab.click("Close the settings")
+  expect tab.texts(css(".lane .cue-status")) == ["Cue 96: met", "Cue 400: missed"]
+  expect tab.attribute(css("[data-lane='5'] .cue-mark.met"), "d") == "M96 0V20"
+  late_mark = css("[data-lane='8'] .cue-mark:not(.met)")
+  expect tab.attribute(late_mark, "d") == ""
+  tab.type("Beats in view", "512 beats")
+  expect tab.attribute(late_mark, "d") == "M400 0V20"
+
+  open_tab("/").press_in("Hole over column 4", "delete")
+  expect tab.texts(css("[data-lane='5'] .cue-status")) == ["Cue 96: met"]
+  open_tab("/").press_in("Hole over column 2", "delete")
+  expect tab.texts(css("[data-lane='5'] .cue-status")) == ["Cue 96: missed"]
 }
