@@ -1,5 +1,6 @@
 // Asks which beat a pan should tip on, and offers a size that does it.
-import ./layout { Cue, Pan, PanNumber, latest_cue }
+import ./cues { cues_lost }
+import ./layout { Cue, Pan, PanNumber, PanSize, latest_cue }
 import ./studio
 import ./suggestion { horizon, reachable_beats, suggest_size }
 
@@ -75,6 +76,7 @@ view Suggestion(number: PanNumber, pan: Pan, beat: Int) {
     some(advice) => {
       <p class="found">"At size {advice.size}, it would tip on beat {beat}."</p>
       <EarlierTips beats={advice.earlier_tips}/>
+      <LostCues number={number} size={advice.size}/>
       <button class="primary small" on.click={accept()}>"Use size {advice.size}"</button>
     }
     none => <NoSize number={number} beat={beat}/>
@@ -86,6 +88,18 @@ view EarlierTips(beats: [Int]) {
     [] => {}
     [only] => <p>"It also tips once before then, on beat {only}."</p>
     [first, ..] => <p>"It also tips {beats.size} times before then, first on beat {first}."</p>
+  }
+}
+
+view LostCues(number: PanNumber, size: PanSize) {
+  live lost = cues_lost(studio.layout, studio.layout.with_size(number, size)).map(it => "{it}")
+
+  match @lost {
+    [] => {}
+    [only] => <p class="danger">"That would miss the cue of pan {only}."</p>
+    [.., last] => <p class="danger">
+      "That would miss the cues of pans {@lost[..@lost.size - 1].join(", ")} and {last}."
+    </p>
   }
 }
 

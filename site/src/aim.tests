@@ -1,5 +1,5 @@
 import test_tabs { css, open_tab, wait }
-import ./page_helpers { FakeSpeaker, play_beats }
+import ./page_helpers { FakeSpeaker, give_cue, play_beats }
 import ./speaker { Speaker }
 
 with test_tabs, Speaker = FakeSpeaker {}
@@ -154,4 +154,34 @@ test "the advice says when the pan also tips earlier, until those spills have be
 
   wait(1s)
   expect tab.texts(css(".advice p")) == [will_tip]
+}
+
+test "the advice says which met cues its size would miss, and the size can still be used" {
+  tab = open_tab("/")
+  for (number, beat) in [(3, 34), (5, 96), (7, 97), (8, 128)] { give_cue(tab, number, beat) }
+  expect tab.texts(css(".lane .cue-status"))
+    == ["Cue 34: met", "Cue 96: met", "Cue 97: met", "Cue 128: missed"]
+  tab.click(second_pan)
+  tab.type("Tip it on beat", "30")
+  offer = "At size 13, it would tip on beat 30."
+  expect tab.texts(css(".advice p")) == [offer, "That would miss the cues of pans 5 and 7."]
+  tab.click("Use size 13")
+  expect tab.texts(css(".advice p")) == ["At this size, it will tip on beat 30."]
+  expect tab.texts(css(".lane .cue-status"))
+    == ["Cue 34: met", "Cue 96: missed", "Cue 97: missed", "Cue 128: missed"]
+}
+
+test "the advice names one cue or several, in order, and the pan's own among them" {
+  tab = open_tab("/")
+  for (number, beat, warning) in [
+    (3, 34, ""),
+    (5, 96, "That would miss the cue of pan 5."),
+    (2, 18, "That would miss the cues of pans 2 and 5."),
+    (7, 97, "That would miss the cues of pans 2, 5 and 7."),
+  ] {
+    give_cue(tab, number, beat)
+    tab.click(second_pan)
+    tab.type("Tip it on beat", "30")
+    expect tab.texts(css(".advice p"))[1..].join("") == warning
+  }
 }

@@ -32,3 +32,13 @@ pub fn pans_on_cue(layout: Layout) -> Set<PanNumber> {
 
   met
 }
+
+// The pans whose cues are met, and would be missed after this change, in order.
+pub fn cues_lost(layout: Layout, changed: Layout) -> List<PanNumber> {
+  claim every number: PanNumber {
+    result.has(number) == (is_met(layout, number) and not is_met(changed, number))
+  }
+
+  (met, still_met) = (pans_on_cue(layout), pans_on_cue(changed))
+  layout.pans.keys().filter(number => met.has(number) and not still_met.has(number)).sorted()
+}

@@ -124,6 +124,12 @@ pub fn Layout.put_pan(edit self, number: PanNumber, pan: Pan) -> ignorable Bool 
   true
 }
 
+pub fn Layout.with_size(self, number: PanNumber, size: PanSize) -> Layout {
+  var changed = self
+  if @pans.get(number) is some(pan) { changed.put_pan(number, Pan { ..pan, size }) }
+  changed
+}
+
 // Gives the pan the lowest number that's free. Returns none if its spot is taken.
 pub fn Layout.add_pan(edit self, pan: Pan) -> ignorable PanNumber? {
   for number in 1..=column_count * shelf_count {

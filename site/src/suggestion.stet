@@ -17,9 +17,8 @@ pub fn resized(attic: Attic, number: PanNumber, size: PanSize) -> Attic {
       and result.water_in(other) == attic.water_in(other)
   }
 
-  var changed = attic, layout = attic.layout
-  if attic.layout.pans.get(number) is some(pan) { layout.put_pan(number, Pan { ..pan, size }) }
-  changed.rearrange(layout)
+  var changed = attic
+  changed.rearrange(attic.layout.with_size(number, size))
   changed
 }
 
