@@ -7,6 +7,7 @@ import ./earlier { Earlier }
 import ./earlier_dialog { EarlierDialog }
 import ./help { Help }
 import ./inspector { Inspector }
+import ./playback
 import ./saving
 import ./scene { Scene }
 import ./sound_panel { SoundPanel }
@@ -19,10 +20,10 @@ import ./toolbar { PieceTools, Transport }
 with Speaker = WebSpeaker {}
 
 // An Attic can't lose a drop, so the page could only lose one by making a new Attic. It does that
-// just when it loads, and when the listener starts over or opens another piece. Cues are judged
-// in a dry attic too, but only its reports come out.
+// just when it loads, and when the listener starts over, hears a cue or opens another piece. Cues
+// are judged in a dry attic too, but only its reports come out.
 claim never uses Attic.new except [studio.first_attic, studio.start_over, cues.reports_from_start]
-claim never uses studio.start_over except [studio.open, toolbar.StartOver, help.run_shortcut]
+claim never uses studio.start_over except [studio.open, toolbar.StartOver, help.run_shortcut, playback.hear]
 claim never uses studio.open except [toolbar.AtticsMenu, saving.open_link]
 
 // An earlier attic is deleted only once the listener has said yes.

@@ -1,5 +1,7 @@
 // A pan's cue, in its settings.
+import icons { Icon }
 import ./layout { Cue, Pan, PanNumber }
+import ./playback
 import ./studio
 
 pub view CuePanel(number: PanNumber, pan: Pan) {
@@ -8,9 +10,15 @@ pub view CuePanel(number: PanNumber, pan: Pan) {
       <p role="status">
         if pan.cue is some(cue) { <CueStatus number={number} cue={cue}/> } else { "No cue" }
       </p>
-      if pan.cue is not none {
-        <button class="ghost small" on.click={studio.set_pan(number, Pan { ..pan, cue: none })}>
-          "Remove the cue"
+      if pan.cue is some(cue) {
+        <button class="small" on.click={playback.hear(cue)}>"Hear it"</button>
+        <button
+          class="ghost small icon"
+          aria-label="Remove the cue"
+          data-tip="Remove the cue"
+          on.click={studio.set_pan(number, Pan { ..pan, cue: none })}
+        >
+          <Icon name={icons.trash_2}/>
         </button>
       }
     </header>

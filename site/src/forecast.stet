@@ -33,6 +33,20 @@ pub fn coming_reports(attic: Attic, count: Size) -> List<Report> {
   reports
 }
 
+// The attic just as it would be if this many beats were played one by one.
+pub fn skipped_ahead(attic: Attic, beats: Size) -> Attic {
+  claim identical(result, later(attic, beats)) and result.beat == attic.beat + beats
+
+  var future = attic
+  for played in 0..beats {
+    invariant identical(future, later(attic, played))
+
+    future.advance()
+  }
+
+  future
+}
+
 pub data ComingSpill { beat: Int, pan: PanNumber, drops: Drops }
 
 // `water` has what each pan holds now, and then what it holds after each coming beat.

@@ -1,8 +1,11 @@
 // Keeps the beat.
-import ./layout { PanNumber }
+import ./layout { Cue, PanNumber }
 import ./score { Sound, sounds_of }
 import ./speaker { Speaker }
 import ./studio
+
+// How many beats are heard before a cue.
+const lead_in = 8
 
 pub var is_playing = false
 
@@ -19,6 +22,13 @@ pub fn toggle() { @is_playing = not @is_playing }
 pub fn step() {
   @is_playing = false
   play_beat()
+}
+
+pub fn hear(cue: Cue) {
+  first_heard = max(cue - lead_in, 1)
+  studio.start_over()
+  studio.skip(first_heard - 1)
+  if @is_playing { keep_time.restart() } else { @is_playing = true }
 }
 
 // Lets the listener hear a pan's note. While the rain plays, only water sounds the pans.

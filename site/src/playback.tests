@@ -1,6 +1,6 @@
 import test_tabs { css, open_tab, wait }
 import ./layout { Metal }
-import ./page_helpers { FakeSpeaker, play_beats }
+import ./page_helpers { FakeSpeaker, give_cue, play_beats }
 import ./score { Voice }
 
 with test_tabs, Speaker = FakeSpeaker {}
@@ -123,4 +123,36 @@ test "a new tipping point moves a wet pan's note, in its label and when it's tap
   expected: List<Voice> = [:ring(:copper, 76.0), :ring(:copper, 71.0)]
   expect Speaker.play_now.calls.map(call => call.args.sound.voice) == expected
   expect tab.texts(css(".note")) == ["B4"]
+}
+
+test "Hear it plays at once from eight beats before the cue, or from beat 1" {
+  tab = open_tab("/")
+  tab.type("Tempo", "60")
+  for (cue, first) in [(512, 504), (1, 1), (5, 1), (9, 1), (10, 2), (97, 89)] {
+    give_cue(tab, 7, cue)
+    played = Speaker.play_beat.calls.size
+    tab.click("Hear it")
+    expect tab.texts(css(".beat")) == ["Beat {first}"] and tab.is_visible("Pause")
+    wait(1.5s)
+    expect tab.texts(css(".beat")) == ["Beat {first + 1}"]
+    expect Speaker.play_beat.calls.size == played + 2
+  }
+}
+
+test "Hear it leaves the water and the notes just as listening from the start does" {
+  (listened, skipped) = (open_tab("/"), open_tab("/", browser: "other"))
+  for tab in [listened, skipped] { give_cue(tab, 5, 48) }
+  play_beats(listened, 48)
+  heard = Speaker.play_beat.calls.map(call => call.args.sounds)[39..].list()
+
+  play_beats(skipped, 19)
+  skipped.click("Hear it")
+  expect skipped.count(css(".tipping")) == 0
+  play_beats(skipped, 8)
+  expect Speaker.play_beat.calls.map(call => call.args.sounds)[48 + 19..] == heard
+  expect Speaker.play_now.calls.is_empty() and skipped.screen() == listened.screen()
+
+  // The last step of Undo is still the cue.
+  skipped.click("Undo")
+  expect skipped.is_visible("No cue") and skipped.is_visible("Beat 48")
 }

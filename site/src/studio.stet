@@ -2,6 +2,7 @@
 import extra/undo
 import ./attic { Attic, Report }
 import ./cues { pans_on_cue }
+import ./forecast { skipped_ahead }
 import ./layout { Column, Hole, PanNumber, Pan }
 import ./piece { Piece, Preset, Tempo }
 import ./pitch { Tuning }
@@ -50,6 +51,9 @@ pub fn advance() -> Report {
   for spill in report.spills { @tipped_on[spill.pan] = @attic.beat }
   report
 }
+
+// No pan acts out a beat that's skipped.
+pub fn skip(beats: Size) { @attic = skipped_ahead(@attic, beats) }
 
 pub fn start_over() {
   @attic = Attic(@layout)
