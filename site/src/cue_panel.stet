@@ -1,11 +1,12 @@
 // A pan's cue, in its settings.
 import icons { Icon }
 import ./layout { Cue, Pan, PanNumber }
+import ./plan_offer { PlanOffer }
 import ./playback
 import ./studio
 
 pub view CuePanel(number: PanNumber, pan: Pan) {
-  <div class="cue" id="cue" role="group" aria-label="Cue" tabindex="-1">
+  <div class="cue" role="group" aria-label="Cue" tabindex="-1">
     <header>
       <p role="status">
         if pan.cue is some(cue) { <CueStatus number={number} cue={cue}/> } else { "No cue" }
@@ -22,6 +23,9 @@ pub view CuePanel(number: PanNumber, pan: Pan) {
         </button>
       }
     </header>
+    if pan.cue is some(cue) and not studio.on_cue.has(number) {
+      <PlanOffer number={number} cue={cue}/>
+    }
     <small>
       "A cue is met if the pan, with the present settings, would tip on that beat after Start over. "
       "The present beat and water don't matter."

@@ -7,6 +7,7 @@ import ./layout { Column, Hole, PanNumber, Pan }
 import ./piece { Piece, Preset, Tempo }
 import ./pitch { Tuning }
 import ./places { Item, Place, add_item, has_item, item_at, move_item, remove_item }
+import ./plan { Plan }
 
 // A setting that has a slider. A run of changes to the same one is undone as one step.
 pub type Knob = tempo | gap(Column) | delay(Column) | size(PanNumber) | tipping_point(PanNumber)
@@ -120,6 +121,11 @@ pub fn set_pan(number: PanNumber, pan: Pan, knob: Knob? = none) {
   var changed = copy @piece
   changed.layout.put_pan(number, pan)
   change_to(changed, knob: knob)
+}
+
+// A plan holds only for the layout that it was found for.
+pub fn use_plan(plan: Plan) {
+  if plan.before == @layout { change_to(Piece { ..@piece, layout: plan.after }) }
 }
 
 pub fn set_tempo(tempo: Tempo) { change_to(Piece { ..@piece, tempo }, knob: :tempo) }
