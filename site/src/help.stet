@@ -49,6 +49,21 @@ pub view Help() {
         "The notches mark the beats that some size of that pan can reach."
       </p>
       <p>
+        <strong>"Keep as a cue"</strong>
+        " keeps the beat that you typed for a pan, from 1 to 512. The cue is met if the pan, with "
+        "the present settings, would tip on that beat after Start over. "
+        <strong>"Hear it"</strong>
+        " starts over, and plays from eight beats before the cue."
+      </p>
+      <p>
+        "For a missed cue, "
+        <strong>"Find a plan"</strong>
+        " looks for the fewest changes that meet it and leave every met cue met. It may change the "
+        "pan's size, the size of one pan upstream, and the starting beat of one hole upstream. "
+        "Upstream means that its water reaches this pan. Nothing changes until you use the plan, "
+        "and one Undo takes it back."
+      </p>
+      <p>
         "In the attic, the arrow keys go from place to place. "
         "Enter adds or selects, Shift with an arrow moves, and Delete removes."
       </p>

@@ -54,3 +54,10 @@ test "a held shortcut acts once, unless it steps through beats or changes" {
   for _ in 0..presses { pressed.press(keys) }
   expect held.screen() == pressed.screen()
 }
+
+test "the help explains cues, plans and hearing a cue" {
+  tab = open_tab("/")
+  tab.click("Help")
+  expect tab.texts(css("dialog strong")) == ["Keep as a cue", "Hear it", "Find a plan"]
+  expect tab.has_text(css("dialog"), "would tip on that beat after Start over")
+}
