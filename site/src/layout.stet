@@ -124,9 +124,9 @@ pub fn Layout.put_pan(edit self, number: PanNumber, pan: Pan) -> ignorable Bool 
   true
 }
 
-pub fn Layout.with_size(self, number: PanNumber, size: PanSize) -> Layout {
+pub fn Layout.with_size(take self, number: PanNumber, size: PanSize) -> Layout {
   var changed = self
-  if @pans.get(number) is some(pan) { changed.put_pan(number, Pan { ..pan, size }) }
+  if changed.pans.get(number) is some(pan) { changed.put_pan(number, Pan { ..pan, size }) }
   changed
 }
 
