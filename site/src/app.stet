@@ -2,6 +2,7 @@ import widgets/dialog
 import widgets/toasts
 import widgets/tooltips
 import ./attic { Attic }
+import ./cue_panel
 import ./cues
 import ./earlier { Earlier }
 import ./earlier_dialog { EarlierDialog }
@@ -23,8 +24,16 @@ with Speaker = WebSpeaker {}
 // just when it loads, and when the listener starts over, hears a cue or opens another piece. Cues
 // are judged in a dry attic too, but only its reports come out.
 claim never uses Attic.new except [studio.first_attic, studio.start_over, cues.reports_from_start]
-claim never uses studio.start_over except [studio.open, toolbar.StartOver, help.run_shortcut, playback.hear]
+
+claim never uses studio.start_over except [
+  studio.open,
+  toolbar.StartOver,
+  help.run_shortcut,
+  playback.hear,
+]
+
 claim never uses studio.open except [toolbar.AtticsMenu, saving.open_link]
+claim never uses playback.hear except [cue_panel.CuePanel]
 
 // An earlier attic is deleted only once the listener has said yes.
 claim before saving.delete(_) { dialog.confirm returned true }
