@@ -3,10 +3,10 @@
 import assert from "node:assert/strict";
 import { readFile } from "node:fs/promises";
 import { after, test } from "node:test";
-import { serve, startChromium } from "./chromium.mjs";
-import { Recording, sampleRate } from "./recording.mjs";
+import { serve, startChromium } from "../test/chromium.mjs";
+import { Recording, sampleRate } from "../test/recording.mjs";
 
-const listener = await readFile(new URL("listener.js", import.meta.url), "utf8");
+const listener = await readFile(new URL("../test/listener.js", import.meta.url), "utf8");
 const site = await serve(process.env.SITE);
 const chromium = await startChromium();
 after(async () => {
