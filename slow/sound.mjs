@@ -1,41 +1,12 @@
 #!/usr/bin/env node
-// Uses the built page in Chromium, and measures what it sends to the speakers.
+// Uses the built page in Chromium, and measures what it sends to the speakers. The tests that every
+// change has to pass are in test/sound.mjs.
 import assert from "node:assert/strict";
-import { readFile } from "node:fs/promises";
-import { after, test } from "node:test";
-import { serve, startChromium } from "../test/chromium.mjs";
-import { Recording, sampleRate } from "../test/recording.mjs";
+import { test } from "node:test";
+import {
+  assertBetween, assertStruckAt, noRain, pause, play, record, steadyDrips, timeOf,
+} from "../test/hearing.mjs";
 
-const listener = await readFile(new URL("../test/listener.js", import.meta.url), "utf8");
-const site = await serve(process.env.SITE);
-const chromium = await startChromium();
-after(async () => {
-  await chromium.close();
-  site.close();
-});
-
-// Opens the piece that has this code, or else the first one, and takes steps from listener.js.
-async function record({ piece, seconds }, ...steps) {
-  const tab = await chromium.openTab(
-    piece ? `${site.address}/?attic=${piece}` : site.address,
-    `window.recording = ${JSON.stringify({ seconds, sampleRate })};\n${listener}`,
-  );
-
-  const recorded = tab.run(`record(${JSON.stringify(steps)})`);
-  const { ears, tonesAtEnd, cutLengths } = await recorded.finally(tab.close);
-
-  // In every recording, each note has to be heard before it's given its tenth of a second to fade.
-  for (const length of cutLengths) assertBetween(0.15, length, Infinity);
-  const samples = (ear) => new Float32Array(new Uint8Array(Buffer.from(ear, "base64")).buffer);
-  return Object.assign(new Recording(ears.map(samples)), { tonesAtEnd });
-}
-
-function assertBetween(low, value, high) {
-  assert(low <= value && value <= high, `${value} isn't between ${low} and ${high}`);
-}
-
-const play = ["click", "Let it rain"];
-const pause = ["click", "Pause"];
 const tap = (column) => ["click", `Pan 1 on shelf 1, column ${column}`];
 
 test("the first piece can be heard, and doesn't clip", async () => {
@@ -125,27 +96,6 @@ test("the rain is heard softly until it's paused", async () => {
   assertBetween(0, heard.between(9, 10).peak, 0.0001);
 });
 
-// Beat 1 is sounded 0.06 s after the click. The pieces below are at 60 beats a minute.
-const timeOf = (beat) => beat - 1 + 0.06;
-const noRain = ["slide", "Rain", 0];
-
-// From beat 2, a drip lands on every beat in a tin pan, which stands over an iron one.
-const steadyDrips = "60-major-h4.1.0-p1.0.4.tin.8.100.left-p2.1.4.iron.64.100.down";
-
-function assertStruckAt(heard, time) {
-  assertBetween(0.05, heard.between(time - 0.05, time + 0.1).onset, 0.06);
-}
-
-test("drips ring the upper pan on the beat despite late timers, and its note sinks", async () => {
-  const heard = await record({ piece: steadyDrips, seconds: 8 }, noRain, play, ["wait", 8]);
-  assert.equal(heard.between(0, 1).peak, 0);
-  ["F♯6", "E6", "E6", "D6", "D6", "B5", "B5"].forEach((note, i) => {
-    const time = timeOf(2 + i);
-    assertStruckAt(heard, time);
-    assert.deepEqual(heard.between(time + 0.1, time + 0.3).notes(1), [note]);
-  });
-});
-
 test("the beats that a stall missed aren't rushed through", async () => {
   const steps = [noRain, play, ["wait", 1.5], ["stall", 4], ["wait", 2]];
   const heard = await record({ piece: steadyDrips, seconds: 7 }, ...steps);
@@ -161,18 +111,6 @@ test("sound comes back after the browser stops it, without the missed beats", as
   for (const missed of ["E6", "D6"]) {
     assertBetween(0, heard.between(1.65, 1.85).strengthOf(missed), 0.001);
   }
-});
-
-test("a splash plays a run and a chord, which lasts until the next one takes over", async () => {
-  // Four drops land in pan 2 on beat 9, which bends it from E6 to D6. On beat 17 it goes on to B5.
-  const piece = "60-major-h4.2.0-p1.0.4.tin.4.100.down-p2.1.4.tin.16.100.down";
-  const heard = await record({ piece, seconds: 21 }, noRain, play, ["wait", 17], pause);
-  const after = (beat, seconds) => heard.between(timeOf(beat) + 0.1, timeOf(beat) + 0.1 + seconds);
-  assert.deepEqual(after(9, 0.2).notes(1, { above: "E5" }), ["E6"]);
-  assert.deepEqual(after(9.5, 0.2).notes(1, { above: "E5" }), ["D6"]);
-  assert.deepEqual(after(11, 0.8).notes(3), ["D3", "A3", "F♯4"]);
-  assert.deepEqual(after(20, 0.8).notes(3), ["B3", "F♯4", "E5"]);
-  assertBetween(0, after(20, 0.8).strengthOf("D3"), 0.0001);
 });
 
 test("a run is played to its last note, even while every hole drips", async () => {
