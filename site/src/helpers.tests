@@ -1,5 +1,5 @@
 import ./attic { Attic }
-import ./layout { Column, Cue, Hole, Layout, Pan, PanNumber, PanSize, Pour, Shelf, Spot }
+import ./layout { Column, Cue, Hole, Layout, Pan, PanNumber, PanSize, Pour, Repeat, Shelf, Spot }
 
 // A copper pan that tips when it's full to the brim.
 pub fn pan_on(shelf: Shelf, column: Column, size: PanSize, pour: Pour = :down) -> Pan {
@@ -32,6 +32,12 @@ pub fn with_cue(layout: Layout, number: PanNumber, cue: Cue) -> Layout {
   var cued = layout
   cued.put_pan(number, Pan { ..layout.pans[number], cue })
   cued
+}
+
+pub fn with_repeat(layout: Layout, repeat: Repeat?) -> Layout {
+  var repeating = layout
+  repeating.repeat = repeat
+  repeating
 }
 
 pub fn attic_after(beats: Int, layout: Layout) -> Attic {

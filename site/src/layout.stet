@@ -1,4 +1,4 @@
-// What the listener arranges: the holes in the roof, and the pans on the shelves.
+// What the listener arranges: the holes in the roof, the pans on the shelves, and the repeat.
 
 pub const column_count = 9
 pub const shelf_count = 4
@@ -6,6 +6,8 @@ pub const smallest_size = 4
 pub const largest_size = 64
 pub const longest_gap = 16
 pub const latest_cue = 512
+pub const earliest_repeat = 8
+pub const latest_repeat = 512
 
 pub type Column = Int where 0 <= it < column_count
 
@@ -74,7 +76,14 @@ pub fn Pan.limit(self) -> Int {
 // The column that the pan spills into. Water that's thrown at a wall runs straight down.
 pub fn Pan.spill_column(self) -> Column { (@spot.column + @pour.shift).clamp(0, column_count - 1) }
 
-pub type Layout { pub holes: Map<Column, Hole>, pub readonly pans: Map<PanNumber, Pan> }
+// The last beat that's played before the attic goes back to a dry beat 1.
+pub type Repeat = Int where earliest_repeat <= it <= latest_repeat
+
+pub type Layout {
+  pub holes: Map<Column, Hole>,
+  pub readonly pans: Map<PanNumber, Pan>,
+  pub repeat: Repeat? = none,
+}
   // No two pans stand on the same spot.
   claim every i, a in @pans {
     every j, b in @pans { i == j or a.spot != b.spot }

@@ -1,8 +1,8 @@
 // A piece as a short text, for links and for the browser's storage. The tempo and the tuning come
 // first, and then each hole and pan, as in "168-major-h1.4.0-p1.0.1.copper.24.50.right". A pan
-// that has a cue ends with it, as in ".right.96".
+// that has a cue ends with it, as in ".right.96". A repeat comes last, as in "-r64".
 import ./layout {
-  Column, Cue, Delay, Gap, Hole, Layout, Metal, Pan, PanNumber, PanSize, Pour, Shelf, Spot,
+  Column, Cue, Delay, Gap, Hole, Layout, Metal, Pan, PanNumber, PanSize, Pour, Repeat, Shelf, Spot,
   TippingPoint,
 }
 import ./piece { Piece, Tempo }
@@ -17,6 +17,7 @@ pub fn encode(piece: Piece) -> Text {
     if pan.cue is some(cue) { code.add(".{cue}") }
   }
 
+  if piece.layout.repeat is some(repeat) { code.add("-r{repeat}") }
   code
 }
 
@@ -30,6 +31,9 @@ pub fn decode(code: Str) -> Piece? {
       (column, hole) = try decode_hole(fields)
       if layout.holes.has(column) { return none }
       layout.holes[column] = hole
+    } else if part.strip_prefix("r") is some(beat) {
+      if layout.repeat is not none { return none }
+      layout.repeat = try Repeat.of(try beat.to_int())
     } else {
       (number, pan) = try decode_pan(try part.strip_prefix("p"))
       if layout.pans.has(number) or not layout.put_pan(number, pan) { return none }

@@ -1,12 +1,13 @@
-import ./helpers { layout_of }
+import ./helpers { layout_of, with_repeat }
 
 test "a piece reads back" (
   holes: List<(Column, Hole)>,
   pans: List<Pan>,
   tempo: Tempo,
   tuning: Tuning,
+  repeat: Repeat?,
 ) {
-  piece = Piece { layout: layout_of(holes, pans), tempo, tuning }
+  piece = Piece { layout: with_repeat(layout_of(holes, pans), repeat), tempo, tuning }
   expect decode(encode(piece)) == piece
 }
 
@@ -24,6 +25,7 @@ test "a link that has been sent goes on meaning the same" {
     == Piece { layout, tempo: 90, tuning: :minor }
   expect decode("90-minor-p1.2.5.tin.24.50.left.512")?.layout
     == layout_of([], [Pan { ..pan, cue: 512 }])
+  expect decode("90-minor-h5.4.3-p1.2.5.tin.24.50.left-r64")?.layout == with_repeat(layout, 64)
 }
 
 test "a damaged code is refused" {
@@ -46,6 +48,11 @@ test "a damaged code is refused" {
     "90-minor-p1.2.5.tin.24.50.left.96.97",
     "90-minor-p1.2.5.tin.24.50.left-p2.2.5.tin.24.50.left",
     "90-minor-p1.2.5.tin.24.50.left-p1.3.5.tin.24.50.left",
+    "90-minor-r",
+    "90-minor-r7",
+    "90-minor-r513",
+    "90-minor-r12.5",
+    "90-minor-r64-r64",
   )
 
   expect decode(code) is none
