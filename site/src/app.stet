@@ -21,9 +21,17 @@ import ./toolbar { PieceTools, Transport }
 with Speaker = WebSpeaker {}
 
 // An Attic can't lose a drop, so the page could only lose one by making a new Attic. It does that
-// just when it loads, and when the listener starts over, hears a cue or opens another piece. Cues
-// are judged in a dry attic too, but only its reports come out.
-claim never uses Attic.new except [studio.first_attic, studio.start_over, cues.reports_from_start]
+// just when it loads or goes round, and when the listener starts over, hears a cue or opens another
+// piece. Cues are judged in a dry attic too, but only its reports come out.
+claim never uses Attic.new except [
+  studio.first_attic,
+  studio.start_over,
+  Attic.play,
+  cues.reports_from_start,
+]
+
+// Nothing is played or predicted without regard to the repeat.
+claim never uses Attic.advance except [Attic.play]
 
 claim never uses studio.start_over except [
   studio.open,

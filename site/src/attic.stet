@@ -32,7 +32,7 @@ pub type Attic {
   // No water is hidden in a pan that has been taken away.
   claim every number, _ in @held { @layout.pans.has(number) }
 
-pub fn Attic.new(layout: Layout) -> Attic {
+pub fn Attic.new(take layout: Layout) -> Attic {
   claim result.has_no_drip_under_a_pan()
 
   Attic { layout }
@@ -82,7 +82,13 @@ spec fn has_passed_on(fall: Fall, layout: Layout, falling: [Fall]) -> Bool {
     or falling.has(Fall { ..fall, level: fall.level + 1 })
 }
 
-// Plays the next beat.
+// Plays the next beat. At the repeat or past it, that's beat 1 of a dry attic.
+pub fn Attic.play(edit self) -> ignorable Report {
+  if not @layout.reaches(@beat + 1) { self = Attic(@layout) }
+  @advance()
+}
+
+// Moves the water on by a beat, whatever the repeat is.
 pub fn Attic.advance(edit self) -> ignorable Report {
   claim @beat == old @beat + 1 and identical(@layout, old @layout)
   claim @leaked == old @leaked + @layout.holes.values().count(hole => hole.drips_on(@beat))

@@ -1,5 +1,5 @@
-import ./helpers { attic_after, cascade, crowded_layout, layout_of, pan_on }
-import ./layout { Hole }
+import ./helpers { attic_after, cascade, crowded_layout, layout_of, pan_on, with_repeat }
+import ./layout { Hole, Repeat }
 
 fn counts(attic: Attic) -> (Int, Int, Int) { (attic.in_air(), attic.in_pans(), attic.on_floor) }
 
@@ -57,6 +57,21 @@ test "a pan that's put above a falling drip doesn't take it from the pan below" 
   expect attic.advance().strikes.map(strike => strike.pan) == [1]
 }
 
+test "the beat after the repeat is beat 1, with everything dry and a new count" {
+  var attic = attic_after(20, with_repeat(cascade(), 20))
+  expect (attic.beat, attic.leaked, counts(attic)) == (20, 10, (0, 2, 8))
+  expect attic.play() == Report {}
+  expect (attic.beat, attic.leaked, counts(attic)) == (1, 1, (1, 0, 0))
+}
+
+test "a repeat that's set at its beat or past it keeps the water until the next beat" {
+  var attic = attic_after(20, cascade())
+  attic.rearrange(with_repeat(cascade(), each(8, 19, 20)))
+  expect (attic.beat, counts(attic)) == (20, (0, 2, 8))
+  attic.play()
+  expect (attic.beat, counts(attic)) == (1, (1, 0, 0))
+}
+
 // The model follows each drop by itself, where the attic keeps totals.
 data ModelDrop { column: Int, level: Int, is_resting: Bool = false }
 
@@ -91,12 +106,23 @@ fn advance_model(edit drops: List<ModelDrop>, layout: Layout, beat: Int) {
 }
 
 test "the attic agrees with a model of single drops" (holes: (Hole, Hole), pans: List<Pan>) {
-  layout = crowded_layout(holes, pans)
+  expect_same_as_model(crowded_layout(holes, pans))
+}
+
+type ShortRepeat = Repeat where it < 60
+
+test "so does one that goes round" (holes: (Hole, Hole), pans: List<Pan>, repeat: ShortRepeat) {
+  expect_same_as_model(with_repeat(crowded_layout(holes, pans), repeat))
+}
+
+fn expect_same_as_model(layout: Layout) {
   var attic = Attic(layout), drops = List<ModelDrop>()
-  for beat in 1..=60 {
-    attic.advance()
+  for played in 0..60 {
+    beat = 1 + played % (layout.repeat else 60)
+    if beat == 1 { drops = [] }
+    attic.play()
     advance_model(edit drops, layout, beat)
-    expect attic.leaked == drops.size
+    expect attic.beat == beat and attic.leaked == drops.size
     expect attic.in_air() == drops.count(drop => not drop.is_resting)
     for number, pan in layout.pans {
       expect attic.water_in(number) == drops.count(drop => is_in(drop, pan))

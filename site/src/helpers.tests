@@ -42,6 +42,6 @@ pub fn with_repeat(layout: Layout, repeat: Repeat?) -> Layout {
 
 pub fn attic_after(beats: Int, layout: Layout) -> Attic {
   var attic = Attic(layout)
-  for _ in 0..beats { attic.advance() }
+  for _ in 0..beats { attic.play() }
   attic
 }

@@ -91,6 +91,9 @@ pub type Layout {
 
 pub fn Layout.new() -> Layout { Layout { holes: Map(), pans: Map() } }
 
+// A beat that's after the repeat never comes.
+pub fn Layout.reaches(self, beat: Int) -> Bool { beat <= (@repeat else beat) }
+
 pub fn Layout.pan_at(self, spot: Spot) -> PanNumber? {
   claim if result is some(number) { @pans.get(number)?.spot == spot }
   claim if result is none {

@@ -156,3 +156,14 @@ test "Hear it leaves the water and the notes just as listening from the start do
   skipped.click("Undo")
   expect skipped.is_visible("No cue") and skipped.is_visible("Beat 48")
 }
+
+test "the counter goes up to the repeat, and then round, with no pan left ringing or tipping" {
+  tab = open_tab("/?attic=60-major-h0.2.0-p1.0.0.tin.4.100.down-r8")
+  expect tab.texts(css(".beat")) == ["Beat 0 of 8"]
+  for _ in 0..2 {
+    play_beats(tab, 1)
+    expect tab.texts(css(".beat")) == ["Beat 1 of 8"] and tab.count(css(".ring, .tipping")) == 0
+    play_beats(tab, 7)
+    expect tab.texts(css(".beat")) == ["Beat 8 of 8"] and tab.count(css(".ring, .tipping")) == 2
+  }
+}

@@ -47,7 +47,8 @@ pub live selected: Item? = if @last_selected is some(item) and has_item(@layout,
 }
 
 pub fn advance() -> Report {
-  report = @attic.advance()
+  report = @attic.play()
+  if @attic.beat == 1 { still_the_pans() }
   for strike in report.strikes { @struck_on[strike.pan] = @attic.beat }
   for spill in report.spills { @tipped_on[spill.pan] = @attic.beat }
   report
@@ -58,6 +59,10 @@ pub fn skip(beats: Size) { @attic = skipped_ahead(@attic, beats) }
 
 pub fn start_over() {
   @attic = Attic(@layout)
+  still_the_pans()
+}
+
+fn still_the_pans() {
   @struck_on = Map()
   @tipped_on = Map()
 }

@@ -27,8 +27,18 @@ pub view Transport() {
       <Icon name={icons.step_forward}/>
     </button>
     <StartOver/>
-    <span class="beat">"Beat {studio.attic.beat}"</span>
+    <Counter/>
   </div>
+}
+
+view Counter() {
+  <span class="beat">
+    if studio.layout.repeat is some(last) and studio.attic.beat <= last {
+      "Beat {studio.attic.beat} of {last}"
+    } else {
+      "Beat {studio.attic.beat}"
+    }
+  </span>
 }
 
 view StartOver() {
