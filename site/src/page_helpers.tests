@@ -37,3 +37,8 @@ pub fn give_cue(tab: BrowserTab, number: Int, beat: Int) {
   tab.type("Tip it on beat", "{beat}")
   tab.click("Keep as a cue")
 }
+
+pub fn repeat_after(tab: BrowserTab, typed: Str) {
+  tab.type("Repeat after beat", typed)
+  tab.press("enter")
+}

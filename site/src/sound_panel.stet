@@ -1,6 +1,7 @@
 import ./piece { fastest_tempo, slowest_tempo }
 import ./pitch { Tuning }
 import ./playback
+import ./repeat_field { RepeatField }
 import ./slider { Slider }
 import ./studio
 
@@ -17,6 +18,7 @@ pub view SoundPanel() {
     <select aria-label="Tuning" value={studio.tuning} on.change={studio.set_tuning(value)}>
       for tuning in Tuning.all { <option value={tuning.name}>{tuning.label}</option> }
     </select>
+    <RepeatField/>
     <Slider
       label="Volume"
       shown="{playback.volume}%"

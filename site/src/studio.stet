@@ -3,7 +3,7 @@ import extra/undo
 import ./attic { Attic, Report }
 import ./cues { pans_on_cue }
 import ./forecast { skipped_ahead }
-import ./layout { Column, Hole, PanNumber, Pan }
+import ./layout { Column, Hole, PanNumber, Pan, Repeat }
 import ./piece { Piece, Preset, Tempo }
 import ./pitch { Tuning }
 import ./places { Item, Place, add_item, has_item, item_at, move_item, remove_item }
@@ -36,6 +36,7 @@ var last_knob: Knob? = none
 var last_selected: Item? = none
 
 pub live layout = @attic.layout
+pub live repeat = @layout.repeat
 pub live on_cue = pans_on_cue(@layout)
 pub live piece = Piece { layout: @layout, tempo: @tempo, tuning: @tuning }
 live version = Version { piece: @piece, id: @piece_id }
@@ -126,6 +127,12 @@ pub fn set_pan(number: PanNumber, pan: Pan, knob: Knob? = none) {
   var changed = copy @piece
   changed.layout.put_pan(number, pan)
   change_to(changed, knob: knob)
+}
+
+pub fn set_repeat(repeat: Repeat?) {
+  var changed = copy @piece
+  changed.layout.repeat = repeat
+  change_to(changed)
 }
 
 // A plan holds only for the layout that it was found for.

@@ -1,5 +1,5 @@
 import test_tabs { BrowserTab, css, open_tab }
-import ./page_helpers { FakeSpeaker, give_cue, play_beats }
+import ./page_helpers { FakeSpeaker, give_cue, play_beats, repeat_after }
 import ./speaker { Speaker }
 
 with test_tabs, Speaker = FakeSpeaker {}
@@ -85,6 +85,7 @@ type Edit =
   | cue
   | tempo
   | tuning
+  | repeat
 
 fn make(tab: BrowserTab, change: Edit) {
   is_to_hole = change is :patch_hole | :gap | :delay
@@ -108,6 +109,7 @@ fn make(tab: BrowserTab, change: Edit) {
     :cue => give_cue(tab, 2, 40)
     :tempo => tab.type("Tempo", "200")
     :tuning => tab.type("Tuning", "Untuned")
+    :repeat => repeat_after(tab, "8")
   }
 }
 

@@ -33,7 +33,7 @@ pub view Transport() {
 
 view Counter() {
   <span class="beat">
-    if studio.layout.repeat is some(last) and studio.attic.beat <= last {
+    if studio.repeat is some(last) and studio.attic.beat <= last {
       "Beat {studio.attic.beat} of {last}"
     } else {
       "Beat {studio.attic.beat}"
