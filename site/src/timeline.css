@@ -21,6 +21,7 @@ select { width: auto; margin-left: auto; }
 .marks { display: grid; grid-template-columns: repeat(8, minmax(0, 1fr)); }
 .marks span { padding-left: 0.2rem; border-left: 1px solid var(--line); }
 .next { text-align: right; white-space: nowrap; }
+.next :global(svg) { width: 0.75rem; height: 0.75rem; margin-right: 0.2rem; color: var(--muted-foreground); }
 
 .lane { border-radius: 4px; }
 .selected { background: #ffd08a14; box-shadow: -0.35rem 0 #ffd08a14, 0.35rem 0 #ffd08a14; }
@@ -60,6 +61,7 @@ svg {
 }
 
 path { vector-effect: non-scaling-stroke; }
+.unplayed { fill: var(--background); opacity: 0.85; }
 .level { fill: var(--water); opacity: 0.3; }
 .reachable { stroke: var(--lamp); stroke-width: 1.5; opacity: 0.8; }
 .wanted { stroke: var(--lamp); stroke-width: 1.5; stroke-dasharray: 3; }

@@ -1,7 +1,8 @@
 // The coming beats, with a lane for each pan that shows its water rising and each spill.
+import icons { Icon }
 import ./aim
 import ./cue_panel { CueStatus }
-import ./forecast { Forecast }
+import ./forecast { ComingSpill, Forecast }
 import ./layout { Pan, PanNumber }
 import ./studio
 import ./suggestion { horizon, reachable_beats }
@@ -18,15 +19,26 @@ const snap_pixels = 12.0
 // How many beats are in view.
 var span = 128
 
-// The view turns over a quarter at a time, so that spills hold still while the playhead moves.
-live first_beat = studio.attic.beat - studio.attic.beat % (@span / 4)
+live first_beat = first_in_view(studio.attic.beat, studio.repeat, @span)
 live last_beat = @first_beat + @span
+
+// The last beat in view that will be played before the attic goes round.
+live last_to_play = min(max(studio.repeat else @last_beat, studio.attic.beat), @last_beat)
 live coming = Forecast(studio.attic, horizon)
 
 live has_idle_lane =
   studio.layout.pans.any((number, _) => not @coming.spills.any(it => it.pan == number))
 
 live has_cues = studio.layout.pans.any((_, pan) => pan.cue is not none)
+
+// The view turns over a quarter at a time, so that spills hold still while the playhead moves. It
+// stops turning once the repeat is in sight.
+fn first_in_view(beat: Int, repeat: Int?, span: Int) -> Int {
+  quarter = span / 4
+  turns = beat / quarter
+  last = repeat else return turns * quarter
+  min(turns, max(max(last, beat) - span, 0).ceil_div(quarter)) * quarter
+}
 
 pub view Timeline() {
   <section class="panel timeline" class.cued={@has_cues} aria-label="Coming spills">
@@ -51,6 +63,11 @@ pub view Timeline() {
         pan = studio.layout.pans.get(number) else continue
         <Lane number={number} pan={pan}/>
       }
+      if studio.repeat is some(last) {
+        <p class="reach">
+          "After beat {last} comes beat 1. Dots behind the playhead are for next time round."
+        </p>
+      }
       if @has_idle_lane {
         <p class="reach">
           "“Not soon” means no spill was found. The page looked only {horizon} beats ahead."
@@ -71,7 +88,11 @@ view Ruler() {
 }
 
 view Lane(number: PanNumber, pan: Pan) {
-  live spill_beats = @coming.spills_of(number).map(spill => spill.beat)
+  live spills = @coming.spills_of(number)
+
+  // Looking once round shows each beat as it will next be played.
+  live spill_beats =
+    @spills.filter(spill => spill.ahead <= (studio.repeat else horizon)).map(spill => spill.beat)
   live is_selected = studio.selected == :pan(number)
 
   <div class="lane {pan.metal.name}" class.selected={@is_selected} data-lane={number}>
@@ -81,10 +102,18 @@ view Lane(number: PanNumber, pan: Pan) {
     </button>
     <Track number={number} pan={pan} spill_beats={@spill_beats} is_selected={@is_selected}/>
     <span class="next">
-      if @spill_beats.first() is some(beat) { "beat {beat}" } else { "not soon" }
+      if @spills.first() is some(spill) { <NextSpill spill={spill}/> } else { "not soon" }
     </span>
     if pan.cue is some(cue) { <CueStatus number={number} cue={cue}/> }
   </div>
+}
+
+view NextSpill(spill: ComingSpill) {
+  if spill.beat != studio.attic.beat + spill.ahead {
+    <Icon name={icons.repeat}/>
+    <span class="sr-only">"next time round, "</span>
+  }
+  "beat {spill.beat}"
 }
 
 // The drawing's x is the beat's own number. With the keys, a beat is typed in the pan's settings.
@@ -107,6 +136,12 @@ view Track(number: PanNumber, pan: Pan, spill_beats: [Int], is_selected: Bool) {
       preserveAspectRatio="none"
       aria-hidden="true"
     >
+      if studio.repeat is some(last) and last < @last_beat {
+        <path
+          class="unplayed"
+          d="M{max(last, @first_beat)} 0H{@last_beat}V{lane_height}H{max(last, @first_beat)}"
+        />
+      }
       <path class="level" d={water_outline(number, pan)}/>
       if is_selected or @pointed_at is not none {
         <path class="reachable" d={uprights(@reachable, notch_y, lane_height)}/>
@@ -151,12 +186,12 @@ fn water_outline(number: PanNumber, pan: Pan) -> Text {
   levels = @coming.water.get(number) else return ""
   now = studio.attic.beat
   var outline = "M{now} {lane_height}", previous = 0
-  for ahead, drops in levels[..@last_beat - now] {
+  for ahead, drops in levels[..min(@last_to_play + 1, @last_beat) - now] {
     if drops == previous { continue }
     height = F64(lane_height - spill_y) * F64(min(drops, pan.limit())) / F64(pan.limit())
     outline.add("H{now + ahead}V{(F64(lane_height) - height).to_fixed(1)}")
     previous = drops
   }
 
-  outline + "H{@last_beat}V{lane_height}"
+  outline + "H{@last_to_play}V{lane_height}"
 }

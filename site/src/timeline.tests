@@ -1,5 +1,5 @@
-import test_tabs { css, open_tab, wait }
-import ./page_helpers { FakeSpeaker, give_cue }
+import test_tabs { BrowserTab, css, open_tab, wait }
+import ./page_helpers { FakeSpeaker, give_cue, play_beats, repeat_after }
 import ./speaker { Speaker }
 
 with test_tabs, Speaker = FakeSpeaker {}
@@ -100,4 +100,49 @@ test "a lane says whether its cue is met, and marks the beat while that's in vie
   expect tab.texts(css("[data-lane='5'] .cue-status")) == ["Cue 96: met"]
   open_tab("/").press_in("Hole over column 2", "delete")
   expect tab.texts(css("[data-lane='5'] .cue-status")) == ["Cue 96: missed"]
+}
+
+fn drawn(tab: BrowserTab, number: Int, part: Str) -> Text {
+  tab.attribute(css("[data-lane='{number}'] .{part}"), "d") else panic("that isn't drawn")
+}
+
+test "the timeline has no spill or water after the repeat, and has next time round's spills" {
+  tab = open_tab("/")
+  note = "After beat 40 comes beat 1. Dots behind the playhead are for next time round."
+  expect tab.count(css(".unplayed")) == 0 and not tab.is_visible(note)
+  repeat_after(tab, "40")
+  expect tab.texts(css(".lane .next"))[..4] == ["not soon", "beat 18", "beat 34", "not soon"]
+  expect drawn(tab, 2, "spills") == "M18 5V5M36 5V5" and drawn(tab, 1, "spills") == ""
+  expect drawn(tab, 2, "level").ends_with("H36V20.0H39V17.5H40V20")
+  expect drawn(tab, 2, "unplayed") == "M40 0H128V20H40" and tab.is_visible(note)
+
+  play_beats(tab, 35)
+  expect tab.texts(css(".lane .next"))[1..3] == ["beat 36", "next time round, beat 34"]
+  expect drawn(tab, 2, "spills") == "M36 5V5M18 5V5"
+  expect tab.attribute(css("[data-lane='2'] svg"), "viewBox") == "0 0 128 20"
+
+  // It holds 5 drops, so it now tips on beat 39. From a dry start, it would tip on 21.
+  tab.click("Select pan 2")
+  tab.type("Size", "9")
+  expect drawn(tab, 2, "spills") == "M39 5V5M21 5V5"
+}
+
+test "past the repeat, the timeline has only next time round's spills" {
+  tab = open_tab("/")
+  play_beats(tab, 33)
+  repeat_after(tab, "20")
+  expect tab.texts(css(".lane .next"))[1..3] == ["next time round, beat 18", "not soon"]
+  expect drawn(tab, 2, "spills") == "M18 5V5" and drawn(tab, 3, "spills") == ""
+  expect drawn(tab, 2, "level") == "M33 20H33V7.5H33V20"
+}
+
+test "the view always has the playhead, and turns no further than it must to show the repeat" {
+  expect [0, 31, 32, 64, 96, 200].map(beat => first_in_view(beat, 200, 128))
+    == [0, 0, 32, 64, 96, 96]
+  for (beat, repeat) in [(0, 8), (128, 128), (129, 128), (512, 512), (9000, 8)] {
+    for span in spans {
+      first = first_in_view(beat, repeat, span)
+      expect 0 <= first <= beat <= first + span
+    }
+  }
 }
