@@ -24,6 +24,7 @@ pub view Aim(number: PanNumber, pan: Pan) {
         none if @typed.is_blank() => <p>
           "Type a beat, or click one on the timeline, to find a size that tips then."
         </p>
+        some(beat) if not studio.layout.reaches(beat) => <NeverComes beat={beat}/>
         some(beat) if beat > studio.attic.beat + horizon => <p>
           "That's too far off. Choose one of the next {horizon} beats."
         </p>
@@ -39,6 +40,12 @@ pub view Aim(number: PanNumber, pan: Pan) {
       }
     </div>
   </div>
+}
+
+pub view NeverComes(beat: Int) {
+  if studio.repeat is some(last) {
+    <p>"Beat {beat} never comes, since the piece repeats after beat {last}."</p>
+  }
 }
 
 view KeepAsCue(number: PanNumber, pan: Pan) {
@@ -111,7 +118,11 @@ view NoSize(number: PanNumber, beat: Int) {
   ].filter_map(it => it)
 
   <p class="found">"Found no size that tips on beat {beat}."</p>
-  if @reachable.is_empty() { <p>"Too little water reaches this pan."</p> }
+  if @reachable.is_empty() {
+    <p>
+      "Too little water reaches this pan{if studio.repeat is none { "" } else { " before the repeat" }}."
+    </p>
+  }
   for other in @nearest {
     <button class="small" on.click={aim_at(number, other)}>"Try beat {other}"</button>
   }

@@ -1,5 +1,5 @@
 import test_tabs { css, open_tab, wait }
-import ./page_helpers { FakeSpeaker, give_cue, play_beats }
+import ./page_helpers { FakeSpeaker, give_cue, play_beats, repeat_after }
 import ./speaker { Speaker }
 
 with test_tabs, Speaker = FakeSpeaker {}
@@ -184,4 +184,27 @@ test "the advice names one cue or several, in order, and the pan's own among the
     tab.type("Tip it on beat", "30")
     expect tab.texts(css(".advice p"))[1..].join("") == warning
   }
+}
+
+test "no size and no nearby beat is offered after the repeat" {
+  tab = open_tab("/")
+  repeat_after(tab, "31")
+  tab.click(second_pan)
+  for beat in [33, 600] {
+    tab.type("Tip it on beat", "{beat}")
+    expect tab.texts(css(".advice :is(p, button)"))
+      == ["Beat {beat} never comes, since the piece repeats after beat 31."]
+  }
+
+  tab.type("Tip it on beat", "31")
+  expect tab.texts(css(".advice button")) == ["Try beat 30"]
+  tab.click("Select pan 8")
+  expect tab.is_visible("Too little water reaches this pan before the repeat.")
+
+  tab.click(second_pan)
+  tab.type("Tip it on beat", "33")
+  repeat_after(tab, "33")
+  tab.click("Use size 14")
+  play_beats(tab, 33)
+  expect tab.count(css("[data-pan='2'] .tipping")) == 1
 }

@@ -11,6 +11,7 @@ pub const horizon = 512
 pub fn resized(attic: Attic, number: PanNumber, size: PanSize) -> Attic {
   claim result.beat == attic.beat and result.falling == attic.falling
   claim identical(result.layout.holes, attic.layout.holes)
+  claim result.layout.repeat == attic.layout.repeat
   claim every other, _ in result.layout.pans { attic.layout.pans.has(other) }
   claim every other, pan in attic.layout.pans {
     result.layout.pans.get(other) == (if other == number { Pan { ..pan, size } } else { pan })
@@ -41,8 +42,12 @@ pub fn suggest_size(attic: Attic, number: PanNumber, beat: Int) -> Advice? {
     advice.earlier_tips == tips_before(resized(attic, number, advice.size), number, beat)
   }
 
+  // Nothing is promised for a beat that never comes.
+  claim if result is not none { attic.layout.reaches(beat) }
+
   pan = try attic.layout.pans.get(number)
   if beat <= attic.beat or beat > attic.beat + horizon { return none }
+  if not attic.layout.reaches(beat) { return none }
   ahead = beat - attic.beat
   working = try_every_size(attic, number, ahead).filter(trial => trial.tips.has(beat))
   best = try working.min_by(trial => {
@@ -65,8 +70,15 @@ fn coming_tips(attic: Attic, number: PanNumber, ahead: Size) -> List<Int> {
   tips
 }
 
-// Those of the next `ahead` beats on which some size would tip this pan, in order.
-pub fn reachable_beats(attic: Attic, number: PanNumber, ahead: Size) -> List<Int> {
+// Those of the next `most_ahead` beats on which some size would tip this pan, in order, and no
+// further than the repeat.
+pub fn reachable_beats(attic: Attic, number: PanNumber, most_ahead: Size) -> List<Int> {
+  ahead = if attic.layout.repeat is some(last) {
+    (last - attic.beat).clamp(0, most_ahead)
+  } else {
+    most_ahead
+  }
+
   var is_reachable = List.filled(ahead, false)
   for trial in try_every_size(attic, number, ahead) {
     for beat in trial.tips { is_reachable[beat - attic.beat - 1] = true }

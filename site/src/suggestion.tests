@@ -1,4 +1,4 @@
-import ./helpers { attic_after, cascade, crowded_layout, layout_of, pan_on }
+import ./helpers { attic_after, cascade, crowded_layout, layout_of, pan_on, with_repeat }
 import ./layout { Hole }
 
 test "the size that's suggested holds out until the chosen beat" {
@@ -32,6 +32,18 @@ test "there's no size for a beat that has gone or is too far off, or for a missi
   expect suggest_size(attic, 1, each(Int.min_value(), 0, 8, 528, Int.max_value())) is none
   expect suggest_size(attic, 1, 520)?.size == 4
   expect suggest_size(attic, 3, 16) is none
+}
+
+test "there's a size for the beat of the repeat, and for none after it" {
+  attic = attic_after(8, with_repeat(cascade(), 16))
+  expect suggest_size(attic, 1, 16)?.size == 4 and reachable_beats(attic, 1, 512) == [16]
+
+  // The pan tips sixteen beats from now, but that's on beat 8 again.
+  expect suggest_size(attic, 1, each(17, 18, 24)) is none
+
+  var past = attic_after(20, cascade())
+  past.rearrange(attic.layout)
+  expect reachable_beats(past, 1, 512).is_empty() and suggest_size(past, 1, 28) is none
 }
 
 fn really_tips(attic: Attic, number: PanNumber, size: PanSize, beat: Int) -> Bool {
