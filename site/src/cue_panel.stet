@@ -1,5 +1,6 @@
 // A pan's cue, in its settings.
 import icons { Icon }
+import ./aim { NeverComes }
 import ./layout { Cue, Pan, PanNumber }
 import ./plan_offer { PlanOffer }
 import ./playback
@@ -12,7 +13,9 @@ pub view CuePanel(number: PanNumber, pan: Pan) {
         if pan.cue is some(cue) { <CueStatus number={number} cue={cue}/> } else { "No cue" }
       </p>
       if pan.cue is some(cue) {
-        <button class="small" on.click={playback.hear(cue)}>"Hear it"</button>
+        if studio.layout.reaches(cue) {
+          <button class="small" on.click={playback.hear(cue)}>"Hear it"</button>
+        }
         <button
           class="ghost small icon"
           aria-label="Remove the cue"
@@ -24,7 +27,11 @@ pub view CuePanel(number: PanNumber, pan: Pan) {
       }
     </header>
     if pan.cue is some(cue) and not studio.on_cue.has(number) {
-      <PlanOffer number={number} cue={cue}/>
+      if studio.layout.reaches(cue) {
+        <PlanOffer number={number} cue={cue}/>
+      } else {
+        <NeverComes beat={cue}/>
+      }
     }
     <small>
       "A cue is met if the pan, with the present settings, would tip on that beat after Start over. "

@@ -1,5 +1,5 @@
-import test_tabs { BrowserTab, css, open_tab }
-import ./page_helpers { FakeSpeaker, code_shown, give_cue, pick_attic, play_beats }
+import test_tabs { BrowserTab, css, open_tab, wait }
+import ./page_helpers { FakeSpeaker, code_shown, give_cue, pick_attic, play_beats, repeat_after }
 import ./speaker { Speaker }
 
 with test_tabs, Speaker = FakeSpeaker {}
@@ -77,4 +77,22 @@ test "keeping a cue and removing it are each a step of Undo" {
   expect status_of(tab, 5) == "Cue 96: met"
   tab.click("Undo")
   expect status_of(tab, 5) == "No cue" and tab.is_disabled("Undo")
+}
+
+test "a cue that's after the repeat is kept and missed, and the settings say why" {
+  tab = open_tab("/")
+  why = css(".cue p", text: "Beat 96 never comes, since the piece repeats after beat 95.")
+  give_cue(tab, 5, 96)
+  repeat_after(tab, "95")
+  expect status_of(tab, 5) == "Cue 96: missed" and tab.is_visible(why)
+  expect tab.count(css(".cue button")) == 1 and tab.is_visible("Remove the cue")
+
+  repeat_after(tab, "96")
+  expect status_of(tab, 5) == "Cue 96: met" and not tab.is_visible(why)
+  tab.click("Hear it")
+  expect tab.is_visible("Beat 88 of 96")
+
+  // Eight beats take 2.86 seconds.
+  wait(3s)
+  expect tab.is_visible("Beat 96 of 96") and tab.count(css("[data-pan='5'] .tipping")) == 1
 }

@@ -7,6 +7,7 @@ import ./layout { Layout, PanNumber }
 pub spec fn is_met(layout: Layout, number: PanNumber) -> Bool {
   layout.pans.get(number) is some(pan)
     and pan.cue is some(cue)
+    and layout.reaches(cue)
     and report_on(Attic(layout), cue).spills.any(spill => spill.pan == number)
 }
 
@@ -27,6 +28,7 @@ pub fn pans_on_cue(layout: Layout) -> Set<PanNumber> {
   var met = Set<PanNumber>()
   for number, pan in layout.pans {
     cue = pan.cue else continue
+    if not layout.reaches(cue) { continue }
     if reports[cue - 1].spills.any(spill => spill.pan == number) { met.add(number) }
   }
 

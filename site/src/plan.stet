@@ -37,7 +37,8 @@ spec fn is_made(change: Change, before: Layout, after: Layout) -> Bool {
 }
 
 spec fn differs_only_by(changes: [Change], before: Layout, after: Layout) -> Bool {
-  (every number, _ in after.pans { before.pans.has(number) })
+  after.repeat == before.repeat
+    and (every number, _ in after.pans { before.pans.has(number) })
     and (every column, _ in after.holes { before.holes.has(column) })
     and (every number, was in before.pans {
       after.pans.get(number) is some(now)

@@ -1,5 +1,5 @@
 import test_tabs { BrowserTab, css, open_tab, wait }
-import ./page_helpers { FakeSpeaker, code_shown, give_cue, pick_attic, play_beats }
+import ./page_helpers { FakeSpeaker, code_shown, give_cue, pick_attic, play_beats, repeat_after }
 import ./speaker { Speaker }
 
 with test_tabs, Speaker = FakeSpeaker {}
@@ -60,6 +60,16 @@ test "another tab's cue withdraws a plan, and the next plan keeps that cue" {
   expect cues(tab) == ["Cue 48: met", "Cue 97: met"]
 }
 
+test "a plan keeps the repeat, and needn't go round a cue that's after it" {
+  tab = open_tab("/")
+  give_cue(tab, 7, 97)
+  give_cue(tab, 2, 48)
+  repeat_after(tab, "64")
+  expect plan_for(tab, 2) == ["Pan 2: size 8 to 10"]
+  tab.click("Use this plan")
+  expect cues(tab) == ["Cue 48: met", "Cue 97: missed"] and tab.is_visible("Beat 0 of 64")
+}
+
 test "the page says when there's no plan, and when no water reaches the pan" {
   tab = open_tab("/")
   give_cue(tab, 7, 5)
@@ -108,9 +118,9 @@ test "a planned cue is heard with every drop counted, and Undo then takes back t
   expect code_shown(tab) == before
 }
 
-type Edit = poke_hole | metal | cue | other_cue | edit_and_undo | other_attic | other_tab
+type Edit = poke_hole | metal | cue | other_cue | repeat | edit_and_undo | other_attic | other_tab
 
-test "a change to any hole, pan or cue withdraws a search or its answer, for good" {
+test "a change to any hole, pan, cue or repeat withdraws a search or its answer, for good" {
   (change, is_answered) = (Edit.all[each(0..Edit.all.size)], each(false, true))
   (tab, other) = (open_tab("/"), open_tab("/"))
   give_cue(tab, 2, 48)
@@ -122,6 +132,7 @@ test "a change to any hole, pan or cue withdraws a search or its answer, for goo
     :metal => tab.click("Iron")
     :cue => give_cue(tab, 2, 49)
     :other_cue => give_cue(tab, 8, 1)
+    :repeat => repeat_after(tab, "64")
     :edit_and_undo => for button in ["Iron", "Undo"] { tab.click(button) }
     :other_attic => {
       pick_attic(tab, "Downpour")

@@ -16,6 +16,9 @@ pub fn find_plan(layout: Layout, number: PanNumber) -> Answer {
   holes = holes_upstream(layout, number)
   if holes.is_empty() { return :no_water }
 
+  // Flows know nothing of the repeat, and no plan moves it.
+  if layout.pans[number].cue is some(cue) and not layout.reaches(cue) { return :no_plan }
+
   var search = Search(layout, number)
   search.try_with([])
   for column in holes {

@@ -1,6 +1,6 @@
 import random
 import ./attic { Attic }
-import ./helpers { layout_of, pan_on, with_cue }
+import ./helpers { layout_of, pan_on, with_cue, with_repeat }
 import ./layout { Column, Cue, Hole, Pour, Spot }
 import ./piece { Preset }
 
@@ -45,8 +45,8 @@ test "there's no plan for a beat that's too soon, or for a pan with no hole upst
 // The model is written from the ticket's words. It plays the attic for every plan that's allowed.
 fn tips_by_pan(layout: Layout, beats: Int) -> List<(PanNumber, Int)> {
   var attic = Attic(layout), tips = List<(PanNumber, Int)>()
-  for beat in 1..=beats {
-    for spill in attic.advance().spills { tips.push((spill.pan, beat)) }
+  for _ in 0..beats {
+    for spill in attic.play().spills { tips.push((spill.pan, attic.beat)) }
   }
 
   tips
@@ -163,4 +163,15 @@ test "the answer is the one that playing every allowed plan gives" {
   }
 
   expect kinds == Set.of(["0", "1", "2", "3", "would miss another", "no plan", "no water"])
+}
+
+test "with a repeat too, the answer is the one that playing every allowed plan gives" {
+  set_time_limit(120s)
+  var dice = random.new(3), kinds = Set<Text>()
+  for _ in 0..100 {
+    layout = with_repeat(random_layout(edit dice), 8 + dice.below(model_beats - 8))
+    for goal, _ in layout.pans { kinds.add(expect_same_as_model(layout, goal)) }
+  }
+
+  expect ["0", "1", "2", "would miss another", "no plan", "no water"].all(kind => kinds.has(kind))
 }

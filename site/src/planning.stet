@@ -1,4 +1,4 @@
-// The searches for plans, and their answers, which last until a hole, a pan or a cue changes.
+// The searches for plans, and their answers, which last until the layout changes.
 import worker
 import ./layout { PanNumber }
 import ./planner { Answer, find_plan }
