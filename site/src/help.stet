@@ -64,6 +64,12 @@ pub view Help() {
         "and one Undo takes it back."
       </p>
       <p>
+        <strong>"Repeat after beat"</strong>
+        " keeps the piece going round. Type a beat from 8 to 512 and press Enter, or leave it blank "
+        "for no repeat. After that beat comes beat 1, with everything dry. Later beats never come, "
+        "so the timeline shades them, and a cue on one is missed."
+      </p>
+      <p>
         "In the attic, the arrow keys go from place to place. "
         "Enter adds or selects, Shift with an arrow moves, and Delete removes."
       </p>

@@ -55,9 +55,11 @@ test "a held shortcut acts once, unless it steps through beats or changes" {
   expect held.screen() == pressed.screen()
 }
 
-test "the help explains cues, plans and hearing a cue" {
+test "the help explains cues, plans, hearing a cue and the repeat" {
   tab = open_tab("/")
   tab.click("Help")
-  expect tab.texts(css("dialog strong")) == ["Keep as a cue", "Hear it", "Find a plan"]
+  expect tab.texts(css("dialog strong"))
+    == ["Keep as a cue", "Hear it", "Find a plan", "Repeat after beat"]
   expect tab.has_text(css("dialog"), "would tip on that beat after Start over")
+  expect tab.has_text(css("dialog"), "After that beat comes beat 1, with everything dry.")
 }

@@ -172,3 +172,27 @@ test "a link or a save from before there were repeats has none" {
   expect counter(tab) == "Beat 0" and tab.value(box) == ""
   expect tab.is_visible("Cue 46: met") and code_shown(tab) == code
 }
+
+test "the keys reach the box from Tempo, and its letters aren't shortcuts" {
+  tab = open_tab("/")
+  tab.focus("Tempo")
+  for _ in 0..2 { tab.press("tab") }
+  expect tab.is_focused(box)
+  for key in ["n", "p", "backspace", "backspace", "8", "enter", "tab"] { tab.press(key) }
+  expect counter(tab) == "Beat 0 of 8"
+  for _ in 0..9 { tab.press("n") }
+  expect counter(tab) == "Beat 1 of 8"
+}
+
+test "on a phone the box and its refusal fit, and the longest count stays beside the buttons" {
+  tab = open_tab("/?attic=60-major-h0.4.0-p1.0.0.tin.40.100.down.512")
+  tab.resize(340, 700)
+  repeat_after(tab, "512")
+  tab.click("Select pan 1")
+  for button in ["Hear it", "Pause"] { tab.click(button) }
+  repeat_after(tab, "soon")
+  expect counter(tab) == "Beat 504 of 512" and tab.is_visible(reason)
+  expect tab.texts(css(".lane .next")) == ["next time round, beat 158"]
+  for part in ["html", ".repeat", ".timeline"] { expect not tab.overflows_horizontally(css(part)) }
+  expect tab.bounding_box(css(".beat")).y - tab.bounding_box(css(".play")).y < 20.0
+}
