@@ -56,7 +56,8 @@
     for (let tries = 0; tries < 2000; tries++) {
       await settle();
       const controls = [...document.querySelectorAll("button, input")];
-      const found = controls.find((it) => (it.ariaLabel ?? it.textContent) === label);
+      const labelOf = (it) => it.ariaLabel ?? (it.labels[0] ?? it).textContent;
+      const found = controls.find((it) => labelOf(it) === label);
       if (found) return found;
     }
 
@@ -72,6 +73,13 @@
       const slider = await control(label);
       slider.value = value;
       slider.dispatchEvent(new Event("input", { bubbles: true }));
+    },
+
+    async type(label, text) {
+      const field = await control(label);
+      field.value = text;
+      field.dispatchEvent(new Event("input", { bubbles: true }));
+      field.dispatchEvent(new Event("change", { bubbles: true }));
     },
 
     // Timers run up to 40 ms late, as they do on a busy page.

@@ -42,3 +42,36 @@ test("a splash plays a run and a chord, which lasts until the next one takes ove
   assert.deepEqual(after(20, 0.8).notes(3), ["B3", "F♯4", "E5"]);
   assertBetween(0, after(20, 0.8).strengthOf("D3"), 0.0001);
 });
+
+test("drips keep to their beats as a piece goes round, and its notes begin again", async () => {
+  const piece = `${steadyDrips}-r8`;
+  const heard = await record({ piece, seconds: 18 }, noRain, play, ["wait", 18]);
+  for (const [beat, note] of [[8, "B5"], [10, "F♯6"], [11, "E6"], [16, "B5"], [18, "F♯6"]]) {
+    const time = timeOf(beat);
+    assertStruckAt(heard, time);
+    assert.deepEqual(heard.between(time + 0.1, time + 0.3).notes(1), [note]);
+  }
+});
+
+test("a splash on the last beat plays its chord and its whole run each time round", async () => {
+  // This is Evening shower, where a splash lands in pan 5 on beat 20.
+  const steps = [["type", "Repeat after beat", "20"], noRain, play, ["wait", 22.5]];
+  const heard = await record({ seconds: 22.5 }, ...steps);
+  const strength = (note, from, to) =>
+    heard.between(timeAtTempo(168, from), timeAtTempo(168, to)).strengthOf(note);
+
+  for (const splash of [20, 40, 60]) {
+    // The run's last note comes with the next beat 1.
+    ["F♯4", "E4", "D4"].forEach((note, i) => {
+      const beat = splash + i / 2;
+      const [before, after] = [strength(note, beat - 0.5, beat), strength(note, beat, beat + 0.5)];
+      assertBetween(0.02, after - before, 0.3);
+    });
+
+    // The last round's chord is still dying away, so the new one has to swell above it.
+    for (const note of ["D3", "A3"]) {
+      const before = strength(note, splash - 2.5, splash);
+      assertBetween(0.003, strength(note, splash + 1, splash + 3.5) - before, 0.1);
+    }
+  }
+});
