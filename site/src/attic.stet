@@ -82,8 +82,31 @@ spec fn has_passed_on(fall: Fall, layout: Layout, falling: [Fall]) -> Bool {
     or falling.has(Fall { ..fall, level: fall.level + 1 })
 }
 
+pub spec fn Attic.is_going_round(self) -> Bool { @layout.repeat is some(last) and @beat >= last }
+
+spec fn advanced(attic: Attic) -> (Attic, Report) {
+  var next = attic
+  report = next.advance()
+  (next, report)
+}
+
 // Plays the next beat. At the repeat or past it, that's beat 1 of a dry attic.
 pub fn Attic.play(edit self) -> ignorable Report {
+  spec goes_round = old @is_going_round()
+  claim identical((self, result), advanced(if goes_round { Attic(old @layout) } else { old self }))
+  claim @beat == (if goes_round { 1 } else { old @beat + 1 }) and identical(@layout, old @layout)
+
+  // No beat after the repeat is ever played.
+  claim if @layout.repeat is some(last) { @beat <= last }
+
+  // Nothing from the last time round is left in a pan or on the floor, or is heard.
+  claim if goes_round {
+    @on_floor == 0
+      and result.strikes.is_empty()
+      and result.spills.is_empty()
+      and every number, _ in @layout.pans { @water_in(number) == 0 }
+  }
+
   if not @layout.reaches(@beat + 1) { self = Attic(@layout) }
   @advance()
 }

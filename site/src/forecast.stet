@@ -24,9 +24,21 @@ pub fn coming_reports(attic: Attic, count: Size) -> List<Report> {
   claim result.size == count
   claim every i in 0..count { identical(result[i], report_in(attic, i + 1)) }
 
+  // Once it goes round, each beat is just as it is after Start over, whatever water there was.
+  claim if attic.is_going_round() {
+    every i in 0..count { identical(result[i], report_in(Attic(attic.layout), i + 1)) }
+  }
+
   var future = copy attic, reports = List<Report>()
   for played in 0..count {
     invariant identical(future, later(attic, played))
+    invariant if attic.is_going_round() and played > 0 {
+      identical(future, later(Attic(attic.layout), played))
+    }
+
+    invariant if attic.is_going_round() {
+      every i in 0..played { identical(reports[i], report_in(Attic(attic.layout), i + 1)) }
+    }
 
     reports.push(future.play())
   }
@@ -34,14 +46,29 @@ pub fn coming_reports(attic: Attic, count: Size) -> List<Report> {
   reports
 }
 
+spec fn is_cut_off(attic: Attic, ahead: Int) -> Bool {
+  attic.layout.repeat is some(last) and attic.beat + ahead > last
+}
+
 // The attic just as it would be if this many beats were played one by one.
 pub fn skipped_ahead(attic: Attic, beats: Size) -> Attic {
   claim identical(result, later(attic, beats))
-  claim if attic.layout.reaches(attic.beat + beats) { result.beat == attic.beat + beats }
+  claim if attic.is_going_round() and beats > 0 {
+    identical(result, later(Attic(attic.layout), beats))
+  }
+
+  // The count gets to a later beat unless that's after the repeat.
+  claim (result.beat == attic.beat + beats) == (beats == 0 or not is_cut_off(attic, beats))
 
   var future = attic
   for played in 0..beats {
     invariant identical(future, later(attic, played))
+    invariant if attic.is_going_round() and played > 0 {
+      identical(future, later(Attic(attic.layout), played))
+    }
+
+    invariant identical(future.layout, attic.layout) and future.beat <= attic.beat + played
+    invariant (future.beat == attic.beat + played) == (played == 0 or not is_cut_off(attic, played))
 
     future.play()
   }

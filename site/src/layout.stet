@@ -92,7 +92,11 @@ pub type Layout {
 pub fn Layout.new() -> Layout { Layout { holes: Map(), pans: Map() } }
 
 // A beat that's after the repeat never comes.
-pub fn Layout.reaches(self, beat: Int) -> Bool { beat <= (@repeat else beat) }
+pub fn Layout.reaches(self, beat: Int) -> Bool {
+  claim result == not (@repeat is some(last) and beat > last)
+
+  beat <= (@repeat else beat)
+}
 
 pub fn Layout.pan_at(self, spot: Spot) -> PanNumber? {
   claim if result is some(number) { @pans.get(number)?.spot == spot }

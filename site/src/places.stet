@@ -56,6 +56,7 @@ pub fn has_item(layout: Layout, item: Item) -> Bool {
 
 // Pokes a hole or sets out a pan. Returns none if the place is taken.
 pub fn add_item(edit layout: Layout, place: Place) -> Item? {
+  claim layout.repeat == old layout.repeat
   claim every number, pan in old layout.pans { layout.pans.get(number) == pan }
   claim every column, hole in old layout.holes { layout.holes.get(column) == hole }
 
@@ -102,6 +103,8 @@ pub fn nearest_free_place(layout: Layout, from: Place, direction: Direction) -> 
 
 // Returns what was moved, as it's now known.
 pub fn move_item(edit layout: Layout, from: Place, to: Place) -> Item? {
+  claim layout.repeat == old layout.repeat
+
   // Every pan keeps its number, and so its water. Only the moved one changes, and just in its spot.
   claim every number, pan in old layout.pans {
     spot = if result == :pan(number) and to is :shelf(goal) { goal } else { pan.spot }
@@ -128,6 +131,7 @@ pub fn move_item(edit layout: Layout, from: Place, to: Place) -> Item? {
 }
 
 pub fn remove_item(edit layout: Layout, item: Item) {
+  claim layout.repeat == old layout.repeat
   claim not has_item(layout, item)
   claim every number, pan in old layout.pans {
     item == :pan(number) or layout.pans.get(number) == pan
