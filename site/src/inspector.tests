@@ -1,4 +1,5 @@
-import test_tabs { css, open_tab }
+import test_tabs { BrowserTab, css, open_tab }
+import ./page_helpers { give_cue }
 
 with test_tabs
 
@@ -61,4 +62,42 @@ test "each slider covers its setting's range, and no more" {
     tab.click(item)
     expect tab.attribute(slider, "min") == low and tab.attribute(slider, "max") == high
   }
+}
+
+fn rhythm(tab: BrowserTab) -> List<Text> { tab.texts(css(".inspector .shown")) }
+
+test "dragging a hole's gap down and back leaves its start, and the cue that needs it" {
+  tab = open_tab("/")
+  give_cue(tab, 2, 18)
+  tab.click("Hole over column 4")
+  box = tab.bounding_box("Drips every")
+  (at_one, at_three) = (2.0, box.width / 6.0)
+  tab.point_at("Drips every", at_three, box.height / 2.0)
+  tab.pointer_down()
+  tab.point_at("Drips every", at_one, box.height / 2.0)
+  expect rhythm(tab) == ["1 beat"]
+  tab.point_at("Drips every", at_three, box.height / 2.0)
+  tab.pointer_up()
+  expect rhythm(tab) == ["3 beats", "beat 2"] and tab.value("Starting on") == "2"
+  expect tab.is_visible("Cue 18: met")
+}
+
+fn press_on_gap(tab: BrowserTab, key: Str, times: Int) {
+  for _ in 0..times { tab.press_in("Drips every", key) }
+}
+
+test "the keys bring a hole's start back, until another change comes between" {
+  tab = open_tab("/")
+  tab.click("Hole over column 8")
+  press_on_gap(tab, "left", 6)
+  expect rhythm(tab) == ["2 beats", "beat 2"]
+  press_on_gap(tab, "right", 2)
+  expect rhythm(tab) == ["4 beats", "beat 3"] and tab.value("Starting on") == "3"
+  tab.click("Undo")
+  expect rhythm(tab) == ["8 beats", "beat 3"] and tab.is_disabled("Undo")
+
+  press_on_gap(tab, "left", 6)
+  tab.type("Tempo", "100")
+  press_on_gap(tab, "right", 6)
+  expect rhythm(tab) == ["8 beats", "beat 2"]
 }
