@@ -1,3 +1,4 @@
+import random
 import test_tabs { BrowserTab, css, open_tab }
 import ./page_helpers { FakeSpeaker, give_cue, play_beats, repeat_after }
 import ./speaker { Speaker }
@@ -26,6 +27,86 @@ test "the moves of one slider are undone together" {
   expect tab.value("Size") == "8" and tab.is_disabled("Undo")
   tab.click("Redo")
   expect tab.value("Size") == "11"
+}
+
+// A model of the sliders' settings, for two holes and the pan under the first.
+data Settings {
+  gaps: List<Int>,
+  starts: List<Int>,
+  size: Int = 9,
+  point: Int = 50,
+  tempo: Int = 60,
+}
+
+fn code_of(it: Settings) -> Text {
+  holes = [0, 1].map(i => "h{i}.{it.gaps[i]}.{it.starts[i] - 1}").join("-")
+  "{it.tempo}-major-{holes}-p1.0.0.tin.{it.size}.{it.point}.down"
+}
+
+const sliders: List<(Text, Int)> = [
+  ("Drips every", 0),
+  ("Drips every", 1),
+  ("Starting on", 0),
+  ("Starting on", 1),
+  ("Size", 0),
+  ("Tipping point", 0),
+  ("Tempo", 0),
+]
+
+// Puts one slider straight on a value, which is drawn from 0 to 15.
+fn slid(from: Settings, slider: Str, hole: Int, drawn: Int) -> (Settings, Int) {
+  var to = from
+  amount = match slider {
+    "Drips every" => 1 + drawn
+    "Starting on" => 1 + drawn % from.gaps[hole]
+    else => 60 + drawn % 4
+  }
+
+  match slider {
+    "Drips every" => to.gaps[hole] = amount
+    "Starting on" => to.starts[hole] = amount
+    "Size" => to.size = amount
+    "Tipping point" => to.point = amount
+    else => to.tempo = amount
+  }
+
+  to.starts[hole] = min(to.starts[hole], to.gaps[hole])
+  (to, amount)
+}
+
+test "wherever a slider goes in one step of Undo, it ends as if it had gone straight there" {
+  set_time_limit(120s)
+  var dice = random.new(each(0..4)), now = Settings { gaps: [16, 12], starts: [14, 9] }
+  var undone_to = List<Settings>(), run: Int? = none
+  tab = open_tab("/")
+  tab.store(:local, "attic", "\"{code_of(now)}\"")
+  for _ in 0..30 {
+    which = dice.below(sliders.size)
+    (slider, hole) = sliders[which]
+    if slider == "Starting on" and now.gaps[hole] == 1 { continue }
+    for _ in 0..=dice.below(4) {
+      // Neither selecting nor a beat ends a step of Undo.
+      tab.click(if which < 4 { "Hole over column {hole + 1}" } else { "Select pan 1" })
+      if dice.below(4) == 0 { play_beats(tab, 1) }
+      before = if run == which { undone_to[undone_to.size - 1] } else { now }
+      (next, amount) = slid(before, slider, hole, dice.below(16))
+      tab.type(slider, "{amount}")
+      if run != which and next != now {
+        undone_to.push(now)
+        run = which
+      }
+
+      now = next
+      expect tab.stored(:local, "attic") == "\"{code_of(now)}\""
+    }
+
+    if dice.below(3) == 0 and undone_to.pop() is some(earlier) {
+      tab.click("Undo")
+      now = earlier
+      run = none
+      expect tab.stored(:local, "attic") == "\"{code_of(now)}\""
+    }
+  }
 }
 
 test "undoing a new hole leaves nothing selected" {
