@@ -55,7 +55,7 @@ view HoleSettings(column: Column, hole: Hole) {
     low={1}
     high={longest_gap}
     amount={hole.gap}
-    on.slide={studio.set_hole(column, hole.with_gap(value), :gap(column))}
+    on.slide={studio.set_gap(column, value)}
   />
   if hole.gap > 1 {
     <Slider

@@ -3,7 +3,7 @@ import extra/undo
 import ./attic { Attic, Report }
 import ./cues { pans_on_cue }
 import ./forecast { skipped_ahead }
-import ./layout { Column, Hole, PanNumber, Pan, Repeat }
+import ./layout { Column, Gap, Hole, PanNumber, Pan, Repeat }
 import ./piece { Piece, Preset, Tempo }
 import ./pitch { Tuning }
 import ./places { Item, Place, add_item, has_item, item_at, move_item, remove_item }
@@ -33,6 +33,7 @@ pub data Version { piece: Piece, id: Int }
 
 pub var history = undo.History<Version>.new()
 var last_knob: Knob? = none
+var layout_before_step = first_piece.layout
 var last_selected: Item? = none
 
 pub live layout = @attic.layout
@@ -123,6 +124,12 @@ pub fn set_hole(column: Column, hole: Hole, knob: Knob) {
   change_to(changed, knob: knob)
 }
 
+// A short gap pulls the start back. Within one step of Undo, a longer one lets it return.
+pub fn set_gap(column: Column, gap: Gap) {
+  before = if @last_knob == :gap(column) { @layout_before_step } else { @layout }
+  set_hole(column, before.holes[column].with_gap(gap), :gap(column))
+}
+
 pub fn set_pan(number: PanNumber, pan: Pan, knob: Knob? = none) {
   var changed = copy @piece
   changed.layout.put_pan(number, pan)
@@ -160,7 +167,11 @@ fn return_to(other: Version) {
 
 fn change_to(changed: Piece, knob: Knob? = none) {
   if changed == @piece { return }
-  if knob is none or knob != @last_knob { @history.record(@version) }
+  if knob is none or knob != @last_knob {
+    @history.record(@version)
+    @layout_before_step = @layout
+  }
+
   put_in_place(changed)
   @last_knob = knob
 }
