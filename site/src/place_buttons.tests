@@ -1,11 +1,13 @@
 import random
-import test_tabs { css, open_tab }
+import test_tabs { BrowserTab, css, open_blank_tab, open_tab }
 import ./layout { Layout }
+import ./page_helpers { FakeSpeaker }
 import ./piece { Piece }
 import ./piece_code { encode }
 import ./places { add_item, move_item }
+import ./speaker { Speaker }
 
-with test_tabs
+with test_tabs, Speaker = FakeSpeaker {}
 
 const first_pan = "Pan 1 on shelf 1, column 2"
 
@@ -142,4 +144,58 @@ test "in any crowd, the keys carry a thing to the nearest place that a drag coul
     expect tab.is_focused(css("#{id_of(to)}"))
     expect tab.stored(:local, "attic") == "\"{encode(Piece { layout })}\""
   }
+}
+
+fn open_at_width(width: Int, by_finger: Bool, address: Str = "/") -> BrowserTab {
+  tab = open_blank_tab()
+  if by_finger { tab.add_touch_screen() }
+  tab.resize(width, 900)
+  tab.visit(address)
+  tab
+}
+
+// Presses on the first of these points of the window, goes through the rest, and lets go.
+fn press_along(tab: BrowserTab, points: [(F64, F64)], by_finger: Bool) {
+  attic = css(".places")
+  box = tab.bounding_box(attic)
+  for i, (x, y) in points {
+    (across, down) = (x - box.x, y - box.y)
+    if by_finger {
+      if i == 0 {
+        tab.finger_down(attic, across, down)
+      } else {
+        tab.finger_move(attic, across, down)
+      }
+    } else {
+      tab.point_at(attic, across, down)
+      if i == 0 { tab.pointer_down() }
+    }
+  }
+
+  if by_finger { tab.finger_up() } else { tab.pointer_up() }
+}
+
+fn expect_just_selected(tab: BrowserTab, title: Str) {
+  expect tab.texts(css(".inspector h2")) == [title] and tab.is_disabled("Undo")
+}
+
+test "on a narrow screen, a tap on the foot of a pan's number selects that pan" {
+  tab = open_at_width(each(320, 390, 630), true)
+  tag = tab.bounding_box(css("[data-pan='2'] .tag"))
+  press_along(tab, [(tag.x + tag.width / 2.0, tag.y + tag.height - 1.0)], true)
+  expect tab.count(css(".pan")) == 8
+  expect_just_selected(tab, "Pan 2")
+}
+
+test "a press that slips over the edge of a pan's place selects it, and a drag moves it" {
+  by_finger = each(true, false)
+  tab = open_at_width(each(320, 390, 630), by_finger)
+  box = tab.bounding_box("Pan 2 on shelf 1, column 4")
+  (x, edge) = (box.x + box.width / 2.0, box.y + box.height)
+  press_along(tab, [(x, edge - 1.0), (x, edge + 2.0)], by_finger)
+  expect_just_selected(tab, "Pan 2")
+  expect Speaker.play_now.calls.size == 1
+
+  press_along(tab, [(x, edge - 1.0), (x, edge + box.height / 2.0)], by_finger)
+  expect tab.is_visible("Pan 2 on shelf 2, column 4") and tab.count(css(".pan")) == 8
 }
