@@ -199,3 +199,73 @@ test "a press that slips over the edge of a pan's place selects it, and a drag m
   press_along(tab, [(x, edge - 1.0), (x, edge + box.height / 2.0)], by_finger)
   expect tab.is_visible("Pan 2 on shelf 2, column 4") and tab.count(css(".pan")) == 8
 }
+
+test "at any width, all of each pan's number is inside that pan's place" {
+  var layout = Layout()
+  for place in all_places.filter(it => it is :shelf(_)) { _ = add_item(edit layout, place) }
+  tab = open_at_width(320, each(true, false), address: "/?attic={encode(Piece { layout })}")
+  for width in [320, 341, 390, 500, 639, 640, 768, 927, 928, 1280, 2560] {
+    tab.resize(width, 900)
+    places = tab.bounding_boxes(css(".places .taken"))
+    for part in [".pan .tag", ".pan .tag-number"] {
+      numbers = tab.bounding_boxes(css(part))
+      expect numbers.size == 36
+
+      // A browser may round a tap to a whole pixel, so half of one is kept clear.
+      for i, number in numbers {
+        place = places[i]
+        expect place.x + 0.5 <= number.x and number.x + number.width + 0.5 <= place.x + place.width
+        expect place.y + 0.5 <= number.y
+        expect number.y + number.height + 0.5 <= place.y + place.height
+      }
+    }
+  }
+}
+
+// None of these has a neighbor, so a slip in any direction could move it.
+const apart = "60-major-h4.4.0-p1.1.1.tin.9.50.down-p2.2.6.tin.9.50.down"
+
+const apart_items: List<(Text, Text)> = [
+  ("Hole over column 5", "Hole 5"),
+  ("Pan 1 on shelf 2, column 2", "Pan 1"),
+  ("Pan 2 on shelf 3, column 7", "Pan 2"),
+]
+
+// A whole pixel that's one or two inside the middle of an edge, and the way out from there.
+fn just_inside(tab: BrowserTab, label: Str, edge: Direction) -> ((F64, F64), (F64, F64)) {
+  box = tab.bounding_box(label)
+  (right, down) = (F64(edge.columns), F64(edge.rows))
+  x = box.x + box.width / 2.0 + right * (box.width / 2.0 - 1.5)
+  y = box.y + box.height / 2.0 + down * (box.height / 2.0 - 1.5)
+  ((x.round(), y.round()), (right, down))
+}
+
+test "a press that stays within 8 pixels selects its pan or hole, and changes nothing" {
+  set_time_limit(120s)
+  (by_finger, width) = (each(true, false), each(320, 1280))
+  tab = open_at_width(width, by_finger)
+  tab.store(:local, "attic", "\"{apart}\"")
+  var dice = random.new(width)
+  for edge in Direction.all {
+    for (label, title) in apart_items {
+      ((x, y), (right, down)) = just_inside(tab, label, edge)
+      var points: List<(F64, F64)> = [(x, y), (x + 8.0 * right, y + 8.0 * down)]
+      for _ in 0..dice.below(3) {
+        points.push((x + F64(dice.below(11) - 5), y + F64(dice.below(11) - 5)))
+      }
+
+      press_along(tab, points, by_finger)
+      expect_just_selected(tab, title)
+    }
+  }
+}
+
+test "a press that has gone further is a drag, even if it then comes most of the way back" {
+  (by_finger, comes_back) = (each(true, false), each(true, false))
+  tab = open_at_width(390, by_finger)
+  tab.store(:local, "attic", "\"{apart}\"")
+  ((x, y), _) = just_inside(tab, "Pan 1 on shelf 2, column 2", :right)
+  last = if comes_back { x + 4.0 } else { x + 9.0 }
+  press_along(tab, [(x, y), (x + 9.0, y), (last, y)], by_finger)
+  expect tab.is_visible("Pan 1 on shelf 2, column 3") and tab.count(css(".pan")) == 2
+}
