@@ -35,7 +35,8 @@ path { stroke-linecap: round; stroke-linejoin: round; }
   14%, 45% { transform: var(--tipped); }
 }
 
+/* The larger number is raised, so that all of it stays under its own pan's button. */
 @media (width < 40rem) {
   .note { display: none; }
-  .tag, .tag-number { transform: translate(32px, -16px) scale(1.9); }
+  .tag, .tag-number { transform: translate(32px, -25.5px) scale(1.9); }
 }

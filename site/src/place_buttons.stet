@@ -5,12 +5,17 @@ import ./places { Direction, Place, all_places, can_move, item_at, nearest_free_
 import ./playback
 import ./studio
 
-data Drag { pointer: Int, from: Place, over: Place? }
+// A press that stays within this many pixels of where it began is a tap, even across an edge.
+const slip_pixels = 8.0
+
+// `start` is where in the window the press began, until it has gone further than a slip.
+data Drag { pointer: Int, from: Place, over: Place?, start: (F64, F64)?, has_left: Bool = false }
 
 var drag: Drag? = none
 
-// A drag ends with a click on the place that it left, which mustn't put a new pan there.
-var was_dragged = false
+// A press on a pan or a hole is dealt with when it's let go. A click may follow, on that place or
+// the next, and mustn't put a new pan there.
+var was_held = false
 
 // Tab stops at just this place, and the arrow keys reach the others.
 var tab_stop = Place.roof(0)
@@ -48,7 +53,7 @@ view PlaceButton(place: Place) {
     style.width="{100.0 * column_width / scene_width}%"
     style.height="{100.0 * height / scene_height}%"
     on.focus={@tab_stop = place}
-    on.click={if event.click_count == 0 or not @was_dragged { choose(place) }}
+    on.click={if event.click_count == 0 or not @was_held { choose(place) }}
     on.pointerdown={take_hold(place, event)}
     on.pointermove={}
     on.keydown={press(place, event)}
@@ -81,23 +86,28 @@ fn choose(place: Place) {
 }
 
 fn take_hold(place: Place, event: PointerEvent) {
-  @was_dragged = false
-  if event.button != 0 or item_at(studio.layout, place) is none { return }
-  @drag = Drag { pointer: event.id, from: place, over: place }
+  @was_held = event.button == 0 and item_at(studio.layout, place) is not none
+  if not @was_held { return }
+  start = (event.client_x, event.client_y)
+  @drag = Drag { pointer: event.id, from: place, over: place, start }
 }
 
 fn follow(event: PointerEvent) {
   held = @drag else return
   if held.pointer != event.id { return }
+  if held.start is some((x, y)) and (event.client_x - x).hypot(event.client_y - y) <= slip_pixels {
+    return
+  }
+
   over = place_under(event.x * scene_width / event.width, event.y * scene_height / event.height)
-  if over != held.from { @was_dragged = true }
-  @drag = Drag { ..held, over }
+  @drag = Drag { ..held, over, start: none, has_left: held.has_left or over != held.from }
 }
 
 fn let_go(event: PointerEvent) {
   held = @drag else return
   if held.pointer != event.id { return }
   if held.over is some(to) { studio.move(held.from, to) }
+  if not held.has_left { choose(held.from) }
   @drag = none
 }
 
