@@ -60,14 +60,36 @@ test "another tab's cue withdraws a plan, and the next plan keeps that cue" {
   expect cues(tab) == ["Cue 48: met", "Cue 97: met"]
 }
 
-test "a plan keeps the repeat, and needn't go round a cue that's after it" {
+fn open_with_cue_after_repeat(second_cue: Int) -> BrowserTab {
   tab = open_tab("/")
   give_cue(tab, 7, 97)
-  give_cue(tab, 2, 48)
+  give_cue(tab, 2, second_cue)
   repeat_after(tab, "64")
-  expect plan_for(tab, 2) == ["Pan 2: size 8 to 10"]
+  tab
+}
+
+test "a plan keeps the repeat, and a cue after it that would be met with no repeat" {
+  tab = open_with_cue_after_repeat(48)
+  expect plan_for(tab, 2) == ["Pan 2: size 8 to 5"]
   tab.click("Use this plan")
   expect cues(tab) == ["Cue 48: met", "Cue 97: missed"] and tab.is_visible("Beat 0 of 64")
+  repeat_after(tab, "")
+  expect cues(tab) == ["Cue 48: met", "Cue 97: met"]
+}
+
+test "a cue after the repeat can stand in the way of every plan" {
+  tab = open_with_cue_after_repeat(32)
+  expect plan_for(tab, 2) == ["Every plan for beat 32 would miss another cue."]
+}
+
+test "the advice warns of a cue after the repeat, unless it would be missed anyway" {
+  tab = open_with_cue_after_repeat(48)
+  offer = "At size 21, it would tip on beat 48."
+  expect tab.texts(css(".advice p")) == [offer, "That would miss the cue of pan 7."]
+  give_cue(tab, 7, 98)
+  give_cue(tab, 2, 48)
+  expect tab.texts(css(".advice p")) == [offer]
+  expect plan_for(tab, 2) == ["Pan 2: size 8 to 10"]
 }
 
 test "the page says when there's no plan, and when no water reaches the pan" {
