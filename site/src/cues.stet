@@ -35,10 +35,17 @@ pub fn pans_on_cue(layout: Layout) -> Set<PanNumber> {
   met
 }
 
-// The pans whose cues are met, and would be missed after this change, in order.
+spec fn is_lost(layout: Layout, changed: Layout, number: PanNumber) -> Bool {
+  is_met(layout, number) and not is_met(changed, number)
+}
+
+// The pans whose cues this change would miss, in order. That's either as things are, or once the
+// repeat is cleared.
 pub fn cues_lost(layout: Layout, changed: Layout) -> List<PanNumber> {
   claim every number: PanNumber {
-    result.has(number) == (is_met(layout, number) and not is_met(changed, number))
+    result.has(number)
+      == (is_lost(layout, changed, number)
+        or is_lost(layout.without_repeat(), changed.without_repeat(), number))
   }
 
   (met, still_met) = (pans_on_cue(layout), pans_on_cue(changed))

@@ -98,6 +98,12 @@ pub fn Layout.reaches(self, beat: Int) -> Bool {
   beat <= (@repeat else beat)
 }
 
+pub fn Layout.without_repeat(self) -> Layout {
+  claim result.repeat is none and identical((result.holes, result.pans), (@holes, @pans))
+
+  Layout { ..self, repeat: none }
+}
+
 pub fn Layout.pan_at(self, spot: Spot) -> PanNumber? {
   claim if result is some(number) { @pans.get(number)?.spot == spot }
   claim if result is none {

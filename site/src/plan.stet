@@ -22,6 +22,10 @@ pub type Plan {
   // It meets its cue, and leaves every met cue met.
   claim is_met(@after, @pan)
   claim every number: PanNumber { is_met(@after, number) or not is_met(@before, number) }
+  // Nor does it spoil a cue for when the repeat is cleared.
+  claim every number: PanNumber {
+    is_met(@after.without_repeat(), number) or not is_met(@before.without_repeat(), number)
+  }
   // It makes each change that it lists, and no other.
   claim every change in @changes { is_made(change, @before, @after) }
   claim differs_only_by(@changes, @before, @after)

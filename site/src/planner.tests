@@ -133,12 +133,16 @@ fn random_layout(edit dice: random.Rng) -> Layout {
 fn expect_same_as_model(layout: Layout, goal: PanNumber) -> Text {
   cues = layout.pans.keys().filter_map(number => (number, Int(try layout.pans[number].cue)))
   tips = tips_by_pan(layout, model_beats)
+  unrepeated_tips = tips_by_pan(with_repeat(layout, none), model_beats)
   var plans = List<Variant>(), can_meet = false
   for variant in allowed_variants(layout, goal) {
     new_tips = tips_by_pan(variant.layout, model_beats)
     if not cues.any(cue => cue.0 == goal and new_tips.has(cue)) { continue }
     can_meet = true
-    if cues.all(cue => new_tips.has(cue) or not tips.has(cue)) { plans.push(variant) }
+    if cues.any(cue => tips.has(cue) and not new_tips.has(cue)) { continue }
+    new_unrepeated_tips = tips_by_pan(with_repeat(variant.layout, none), model_beats)
+    if cues.any(cue => unrepeated_tips.has(cue) and not new_unrepeated_tips.has(cue)) { continue }
+    plans.push(variant)
   }
 
   answer = find_plan(layout, goal)
