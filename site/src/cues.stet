@@ -48,6 +48,15 @@ pub fn cues_lost(layout: Layout, changed: Layout) -> List<PanNumber> {
         or is_lost(layout.without_repeat(), changed.without_repeat(), number))
   }
 
+  lost = lost_between(layout, changed)
+  if layout.repeat is none and changed.repeat is none { return lost.sorted() }
+  lost_if_cleared = lost_between(layout.without_repeat(), changed.without_repeat())
+  (lost + lost_if_cleared.filter(number => not lost.has(number))).sorted()
+}
+
+fn lost_between(layout: Layout, changed: Layout) -> List<PanNumber> {
+  claim every number: PanNumber { result.has(number) == is_lost(layout, changed, number) }
+
   (met, still_met) = (pans_on_cue(layout), pans_on_cue(changed))
-  layout.pans.keys().filter(number => met.has(number) and not still_met.has(number)).sorted()
+  layout.pans.keys().filter(number => met.has(number) and not still_met.has(number))
 }

@@ -18,3 +18,9 @@ test "a cue can be met on the beat of the repeat, but not after it" {
   layout = with_repeat(cascade(), 16)
   expect [8, 16, 24, 32].filter(beat => pans_on_cue(with_cue(layout, 1, beat)).has(1)) == [8, 16]
 }
+
+test "a change loses cues on either side of the repeat, and each is named once, in order" {
+  layout = with_repeat(with_cue(with_cue(cascade(), 1, 24), 2, 18), each(8, 20, 24))
+  expect cues_lost(layout, layout.with_size(1, 5)) == [1, 2]
+  expect cues_lost(layout, layout.with_size(2, 9)) == [2]
+}

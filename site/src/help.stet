@@ -60,8 +60,8 @@ pub view Help() {
         <strong>"Find a plan"</strong>
         " looks for the fewest changes that meet it and leave every met cue met. It may change the "
         "pan's size, the size of one pan upstream, and the starting beat of one hole upstream. "
-        "Upstream means that its water reaches this pan. Nothing changes until you use the plan, "
-        "and one Undo takes it back."
+        "Upstream means that its water reaches this pan. It also keeps each cue that would be met "
+        "with no repeat. Nothing changes until you use the plan, and one Undo takes it back."
       </p>
       <p>
         <strong>"Repeat after beat"</strong>

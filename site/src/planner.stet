@@ -59,8 +59,9 @@ fn choices_for(pan: Pan) -> List<Choice> {
 // what reaches it from elsewhere, which no size on the course can change.
 data Stage { number: PanNumber, choices: List<Choice>, side_flow: Flow, cue_round: Size? }
 
-// `cue_rounds` has the pan that's being planned for, and each whose cue is met. `can_meet_cue` says
-// whether any changes so far have met the cue, whatever they did to the others.
+// `cue_rounds` has the pan that's being planned for, and each whose cue would be met with no
+// repeat. `can_meet_cue` says whether any changes so far have met the cue, whatever they did to the
+// others.
 type Search {
   layout: Layout,
   target: PanNumber,
@@ -71,7 +72,7 @@ type Search {
 }
 
 fn Search.new(layout: Layout, target: PanNumber) -> Search {
-  met = pans_on_cue(layout)
+  met = pans_on_cue(layout.without_repeat())
   var cue_rounds = Map<PanNumber, Size>()
   for number, pan in layout.pans {
     cue = pan.cue else continue
