@@ -1,5 +1,6 @@
 import ./helpers { attic_after, cascade, crowded_layout, layout_of, pan_on }
 import ./layout { Hole, Layout }
+import ./piece_code { decode }
 
 fn sounds_on(beat: Int, layout: Layout) -> List<Sound> {
   var attic = attic_after(beat - 1, layout)
@@ -62,6 +63,50 @@ test "the largest splash plays the run and the chord, wherever it stands" {
   expect sounds.filter(it => it.voice is :ring(:iron, _)).map(it => it.beats_late)
     == [0.0, 0.5, 1.0, 1.5, 2.0]
   expect sounds.filter(it => it.voice is :ring(:tin, _)).map(it => it.beats_late) == [0.0, 0.0]
+}
+
+fn linked(code: Str) -> Layout { (decode(code) else panic("the link is damaged")).layout }
+
+// The metal of the pan that plays the run, and the chord's pitches.
+fn lead_on(beat: Int, layout: Layout) -> (List<Metal>, List<F64>) {
+  sounds = sounds_on(beat, layout)
+  run = sounds.filter(it => it.beats_late > 0.0)
+  (
+    run.filter_map(it => if it.voice is :ring(metal, _) { metal } else { none }),
+    sounds.filter_map(it => if it.voice is :swell(pitch) { pitch } else { none }),
+  )
+}
+
+test "of equal splashes the leftmost leads, with an idle pan or without, and in any order" {
+  var pans: List<Text> = [
+    "p1.3.8.copper.16.75.down",
+    "p2.1.0.iron.64.100.down",
+    "p3.1.4.brass.40.100.down",
+    "p4.0.0.tin.4.100.down",
+    "p5.0.4.tin.4.100.down",
+  ]
+
+  var listed = List<Text>()
+  for left in reverse 1..=pans.size { listed.push(pans.remove(each(0..left))) }
+  var layout = linked("120-major-h0.1.0-h4.1.0-{listed.join("-")}")
+  idle = layout.pans[1]
+
+  // That's E3, B3 and A4.
+  lead: (List<Metal>, List<F64>) = ([:iron], [52.0, 59.0, 69.0])
+  expect lead_on(6, layout) == lead
+  layout.remove_pan(1)
+  expect lead_on(6, layout) == lead
+  layout.add_pan(idle)
+  expect lead_on(6, layout) == lead
+}
+
+test "of equal splashes in one column, the highest leads" {
+  upper = "p1.1.3.tin.4.100.right-p2.0.4.tin.4.100.down"
+  lower = "p3.2.4.iron.64.100.down-p4.1.4.brass.40.100.down"
+
+  // That's D3, A3 and F♯4.
+  lead: (List<Metal>, List<F64>) = ([:brass], [50.0, 57.0, 66.0])
+  expect lead_on(10, linked("120-major-h3.2.0-h4.2.1-{upper}-{lower}")) == lead
 }
 
 test "two splashes that are just alike make one chord" {
