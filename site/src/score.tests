@@ -1,5 +1,6 @@
+import random
 import ./helpers { attic_after, cascade, crowded_layout, layout_of, pan_on }
-import ./layout { Hole, Layout }
+import ./layout { Hole, Layout, Pour }
 import ./piece_code { decode }
 
 fn sounds_on(beat: Int, layout: Layout) -> List<Sound> {
@@ -167,5 +168,88 @@ test "cues change no water or sound" (holes: (Hole, Hole), pans: List<Pan>) {
     (report, plain_report) = (cued.advance(), plain.advance())
     expect report == plain_report
     expect sounds_of(report, cued, :major) == sounds_of(plain_report, plain, :major)
+  }
+}
+
+// Its pans are small and its holes much alike, so equal amounts of water often move together.
+fn layout_full_of_ties(edit dice: random.Rng) -> Layout {
+  var layout = Layout()
+  for column in 0..5 { layout.holes[column] = Hole { gap: 1 + dice.below(2) } }
+  for _ in 0..14 {
+    pan = pan_on(dice.below(4), dice.below(5), 4, pour: Pour.all[dice.below(3)])
+    tipping_point = [25, 50, 100][dice.below(3)]
+    layout.add_pan(Pan { ..pan, metal: Metal.all[dice.below(4)], tipping_point })
+  }
+
+  layout
+}
+
+// The same settings in the same places, but added in another order, and with other numbers.
+fn rebuilt(layout: Layout, edit dice: random.Rng) -> Layout {
+  var columns = layout.holes.keys(), pans = layout.pans.values(), other = Layout()
+  var numbers = List.filled_by(36, i => i + 1)
+  dice.shuffle(edit columns)
+  dice.shuffle(edit pans)
+  dice.shuffle(edit numbers)
+  for column in columns { other.holes[column] = layout.holes[column] }
+  for i, pan in pans { other.put_pan(numbers[i], pan) }
+  other
+}
+
+// The order matters too, since in a crowded attic it decides which notes the speaker cuts short.
+test "attics with the same settings in the same places make the same sounds, in order" (seed: u32) {
+  var dice = random.new(seed)
+  layout = layout_full_of_ties(edit dice)
+  var attic = Attic(layout), other = Attic(rebuilt(layout, edit dice))
+  for _ in 0..30 {
+    (report, other_report) = (attic.play(), other.play())
+    expect sounds_of(report, attic, :major) == sounds_of(other_report, other, :major)
+  }
+}
+
+// Looks down each column in turn, from the left, for the first place that has the most drops.
+fn first_largest(amounts: [(Int, Int, Int)]) -> (Int, Int, Int)? {
+  most = try amounts.map(it => it.2).max()
+  for column in 0..9 {
+    for level in 0..=4 {
+      if amounts.has((column, level, most)) { return (column, level, most) }
+    }
+  }
+
+  none
+}
+
+test "each tie goes to the place that's furthest left, and then highest" (seed: u32) {
+  var dice = random.new(seed)
+  layout = rebuilt(layout_full_of_ties(edit dice), edit dice)
+  var attic = Attic(layout)
+  for _ in 0..30 {
+    report = attic.play()
+    sounds = sounds_of(report, attic, :major)
+    splashes = report.strikes.map(it => it.fall).filter(it => it.source is not :roof)
+
+    // A run ends on a softer note than a single ring, even if that's its only one.
+    run = sounds.filter(it => it.voice is :ring(_, _) and it.loudness < 1.0)
+    if first_largest(splashes.map(it => (it.column, it.level, it.drops)))
+        is some((column, level, _)) {
+      leader =
+        layout.pans.values().first_where(it => it.spot.column == column and it.spot.shelf == level)
+      expect not run.is_empty()
+      expect run.all(
+        it => it.column == column and it.voice is :ring(metal, _) and metal == leader?.metal
+      )
+      expect sounds.filter(it => it.voice is :swell(_)).map(it => it.column) == [column; 3]
+    }
+
+    spills = report.spills.map(it => (layout.pans[it.pan].spot, it.drops))
+    sloshing = [
+      first_largest(spills.map(((spot, drops)) => (spot.column, spot.shelf, drops))),
+      first_largest(
+        report.misses.filter(it => it.drops > 1).map(it => (it.column, it.level, it.drops))
+      ),
+    ]
+
+    expect sounds.filter(it => it.voice is :slosh).map(it => it.column)
+      == sloshing.filter_map(it => it?.0)
   }
 }
