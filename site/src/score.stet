@@ -1,5 +1,5 @@
 // Turns what happened on a beat into the sounds to play.
-import ./attic { Attic, Report, Strike }
+import ./attic { Attic, Fall, Report, Strike }
 import ./layout { Column, Metal, Pan }
 import ./pitch { Tuning, steps_per_octave }
 
@@ -63,16 +63,25 @@ pub fn sounds_of(report: Report, attic: Attic, tuning: Tuning) -> List<Sound> {
       }
   }
 
+  // A report's order depends on how the attic was built, so everything is put in order of place.
+  // That settles each tie, here and when the speaker has to cut notes short.
+  strikes = report.strikes.sorted_by(strike => place_order(strike.fall))
+  misses = report.misses.sorted_by(place_order)
+  spills = report.spills.sorted_by(spill => {
+    spot = attic.layout.pans[spill.pan].spot
+    (spot.column, spot.shelf)
+  })
+
   // When several splashes land together, the largest leads and the others just ring their pans.
-  splashes = report.strikes.filter(strike => strike.fall.source is not :roof)
+  splashes = strikes.filter(strike => strike.fall.source is not :roof)
   largest = splashes.max_by(strike => strike.fall.drops)
 
   // Two splashes can be just alike, so the leader is known by its position.
-  leader = report.strikes.find_where(strike => largest == strike)
+  leader = strikes.find_where(strike => largest == strike)
   var sounds = List<Sound>()
-  for at, strike in report.strikes {
-    invariant every earlier in report.strikes[..at] { is_heard(earlier, attic, sounds) }
-    invariant every earlier in report.strikes[..at] {
+  for at, strike in strikes {
+    invariant every earlier in strikes[..at] { is_heard(earlier, attic, sounds) }
+    invariant every earlier in strikes[..at] {
       has_note_if_drip(earlier, report, attic, tuning, sounds)
     }
 
@@ -87,15 +96,20 @@ pub fn sounds_of(report: Report, attic: Attic, tuning: Tuning) -> List<Sound> {
     }
   }
 
-  if report.spills.max_by(it => it.drops) is some(spill) {
+  if spills.max_by(it => it.drops) is some(spill) {
     sounds.push(slosh(attic.layout.pans[spill.pan].spot.column, spill.drops))
   }
 
-  if report.misses.max_by(it => it.drops) is some(miss) and miss.drops > 1 {
+  if misses.max_by(it => it.drops) is some(miss) and miss.drops > 1 {
     sounds.push(slosh(miss.column, miss.drops))
   }
 
   sounds
+}
+
+// From the left, and down each column. Two falls that tie even in this sound just alike.
+fn place_order(fall: Fall) -> (Int, Int, Bool, Int) {
+  (fall.column, fall.level, fall.source is :roof, fall.drops)
 }
 
 // A pan that tips is struck first, while it's still full.

@@ -33,7 +33,8 @@ test "the drip that tips a pan sounds its lowest note, and the next one is high 
 test "a splash plays a fill down to the lower pan's new note, and a chord on that note" {
   fill_to_e: List<Voice> = [:ring(:copper, 78.0), :ring(:copper, 76.0)]
   chord_on_e: List<Voice> = [:swell(52.0), :swell(59.0), :swell(69.0)]
-  expect voices_on(10, cascade())[..5] == fill_to_e + chord_on_e
+  drip_to_the_left: List<Voice> = [:ring(:copper, 81.0)]
+  expect voices_on(10, cascade()) == drip_to_the_left + fill_to_e + chord_on_e
 }
 
 test "two splashes on one beat make one chord, and both pans ring" {
@@ -157,7 +158,7 @@ test "each drip or splash rings just once on its beat" (holes: (Hole, Hole), pan
     report = attic.advance()
     rings = sounds_of(report, attic, :major).filter(it => it.voice is :ring(_, _))
     expect rings.filter(it => it.beats_late == 0.0).map(it => it.column)
-      == report.strikes.map(it => it.fall.column)
+      == report.strikes.map(it => it.fall.column).sorted()
   }
 }
 
