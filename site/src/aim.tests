@@ -1,4 +1,4 @@
-import test_tabs { css, open_tab, wait }
+import test_tabs { BrowserTab, css, open_tab, wait }
 import ./page_helpers { FakeSpeaker, give_cue, play_beats, repeat_after }
 import ./speaker { Speaker }
 
@@ -207,4 +207,48 @@ test "no size and no nearby beat is offered after the repeat" {
   tab.click("Use size 14")
   play_beats(tab, 33)
   expect tab.count(css("[data-pan='2'] .tipping")) == 1
+}
+
+fn advice(tab: BrowserTab) -> List<Text> { tab.texts(css(".advice :is(p, button)")) }
+
+fn advice_for(tab: BrowserTab, beat: Int) -> List<Text> {
+  tab.type("Tip it on beat", "{beat}")
+  advice(tab)
+}
+
+fn open_halfway_round() -> BrowserTab {
+  tab = open_tab("/")
+  repeat_after(tab, "40")
+  play_beats(tab, 20)
+  tab.click(second_pan)
+  tab
+}
+
+const just_this_time = "That's for this time round only."
+
+test "a size that works just this time round says so, beside one for the later times" {
+  tab = open_halfway_round()
+  this_time: List<Text> = ["At size 5, it would tip on beat 30.", just_this_time, "Use size 5"]
+  next_time = "From next time round, size 13 would tip on beat 30."
+  expect advice_for(tab, 30) == this_time + [next_time, "Use size 13"]
+  tab.click("Use size 13")
+  expect advice(tab) == this_time + [next_time]
+  for _ in 0..49 {
+    play_beats(tab, 1)
+    expect tab.count(css("[data-pan='2'] .tipping")) == 0
+  }
+
+  expect advice(tab) == ["At this size, it will tip on beat 30."]
+  play_beats(tab, 1)
+  expect tab.is_visible("Beat 30 of 40") and tab.count(css("[data-pan='2'] .tipping")) == 1
+}
+
+test "a beat that has passed gets a size for next time round, while there's a repeat" {
+  tab = open_halfway_round()
+  expect advice_for(tab, 36) == ["At this size, it will tip on beat 36."]
+  play_beats(tab, 5)
+  expect advice_for(tab, 21) == ["From next time round, size 9 would tip on beat 21.", "Use size 9"]
+  expect advice_for(tab, 22) == ["Found no size that tips on beat 22."]
+  repeat_after(tab, "")
+  expect advice_for(tab, 21) == ["Beat 21 has been played. Choose a later one, or start over."]
 }
