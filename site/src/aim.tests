@@ -1,5 +1,11 @@
+import random
 import test_tabs { BrowserTab, css, open_tab, wait }
+import ./attic { Attic }
+import ./helpers { attic_after, layout_of, pan_on, with_repeat }
+import ./layout { Hole }
 import ./page_helpers { FakeSpeaker, give_cue, play_beats, repeat_after }
+import ./piece { Piece }
+import ./piece_code { encode }
 import ./speaker { Speaker }
 
 with test_tabs, Speaker = FakeSpeaker {}
@@ -251,4 +257,98 @@ test "a beat that has passed gets a size for next time round, while there's a re
   expect advice_for(tab, 22) == ["Found no size that tips on beat 22."]
   repeat_after(tab, "")
   expect advice_for(tab, 21) == ["Beat 21 has been played. Choose a later one, or start over."]
+}
+
+// The model is written from the ticket's words. It resizes a pan now, and plays on through going
+// round. `this_time` and `next_time` have the beats on which the pan then tips.
+data Outcome { size: Int, this_time: List<Int> = [], next_time: List<Int> = [] }
+
+fn outcome_of(attic: Attic, number: PanNumber, size: PanSize, repeat: Int) -> Outcome {
+  var future = attic, outcome = Outcome { size }
+  future.rearrange(attic.layout.with_size(number, size))
+  to_go = max(repeat - attic.beat, 0)
+  for played in 0..to_go + repeat {
+    if not future.play().spills.any(spill => spill.pan == number) { continue }
+    edit tips = if played < to_go { outcome.this_time } else { outcome.next_time }
+    tips.push(future.beat)
+  }
+
+  outcome
+}
+
+fn best_of(outcomes: [Outcome], own: Int, beat: Int, tips: fn(Outcome) -> List<Int>) -> Outcome? {
+  outcomes.filter(it => tips(it).has(beat)).min_by(it => {
+    (it.size != own, tips(it).count(tip => tip < beat), (it.size - own).abs())
+  })
+}
+
+fn lines_under_offer(size: Int, own: Int, tips: [Int], beat: Int) -> List<Text> {
+  earlier = tips.filter(tip => tip < beat)
+  var lines: List<Text> = match earlier {
+    [] => []
+    [only] => ["It also tips once before then, on beat {only}."]
+    [first, ..] => ["It also tips {earlier.size} times before then, first on beat {first}."]
+  }
+
+  if size != own { lines.push("Use size {size}") }
+  lines
+}
+
+// Returns the advice, and what kind of case it is.
+fn model_advice(outcomes: [Outcome], own: Int, now: Int, beat: Int) -> (List<Text>, Text) {
+  none_found = "Found no size that tips on beat {beat}"
+  var lines = List<Text>(), kind: Text = if beat <= now { "passed" } else { "none" }
+  if best_of(outcomes, own, beat, it => it.this_time) is some(best) {
+    offer = if best.size == own { "At this size, it will" } else { "At size {best.size}, it would" }
+    lines.push("{offer} tip on beat {beat}.")
+    under = lines_under_offer(best.size, own, best.this_time, beat)
+    if best.next_time.has(beat) { return (lines + under, "every time") }
+    lines.push(just_this_time)
+    lines += under
+    kind = "once"
+  } else if beat > now {
+    lines.push("{none_found}.")
+  }
+
+  if best_of(outcomes, own, beat, it => it.next_time) is some(best) {
+    lines.push("From next time round, size {best.size} would tip on beat {beat}.")
+    return (lines + lines_under_offer(best.size, own, best.next_time, beat), "{kind}, then some")
+  }
+
+  if kind == "once" { lines.push("{none_found} from next time round.") }
+  if kind == "passed" { lines.push("{none_found}.") }
+  (lines, "{kind}, then none")
+}
+
+test "with a repeat, the advice for each beat is what playing every size round shows" {
+  set_time_limit(120s)
+  var dice = random.new(each(0..2)), kinds = Set<Text>()
+  tab = open_tab("/")
+  for _ in 0..10 {
+    gap = 1 + dice.below(3)
+    pans = [pan_on(0, 0, 4 + dice.below(3)), pan_on(1, 0, 4 + dice.below(12))]
+    layout = layout_of([(0, Hole { gap, delay: dice.below(gap) })], pans)
+    tab.store(:local, "attic", "\"{encode(Piece { layout })}\"")
+    tab.click("Start over")
+
+    // The repeat is set late, so it may have passed already.
+    (now, repeat) = (dice.below(20), 12 + dice.below(12))
+    play_beats(tab, now)
+    repeat_after(tab, "{repeat}")
+    var attic = attic_after(now, layout)
+    attic.rearrange(with_repeat(layout, repeat))
+    for number, pan in layout.pans {
+      tab.click("Select pan {number}")
+      outcomes = List.filled_by(61, i => outcome_of(attic, number, i + 4, repeat))
+      for beat in 1..=repeat {
+        (lines, kind) = model_advice(outcomes, pan.size, now, beat)
+        shown = advice_for(tab, beat)
+        expect shown.filter(it => not it.starts_with("Try ") and not it.starts_with("Too "))
+          == lines
+        kinds.add(kind)
+      }
+    }
+  }
+
+  expect kinds.size == 7
 }
