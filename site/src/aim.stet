@@ -2,7 +2,9 @@
 import ./cues { cues_lost }
 import ./layout { Cue, Pan, PanNumber, PanSize, latest_cue }
 import ./studio
-import ./suggestion { horizon, reachable_beats, suggest_size }
+import ./suggestion {
+  Advice, horizon, reachable_beats, suggest_size, suggest_size_from_start, tips_from_start,
+}
 
 // The beat stays when another pan is selected, so that several can be aimed at it.
 var typed = ""
@@ -28,14 +30,10 @@ pub view Aim(number: PanNumber, pan: Pan) {
         some(beat) if beat > studio.attic.beat + horizon => <p>
           "That's too far off. Choose one of the next {horizon} beats."
         </p>
-        some(beat) if beat > studio.attic.beat => <Suggestion
-          number={number}
-          pan={pan}
-          beat={beat}
-        />
-        some(beat) if beat >= 1 => <p>
+        some(beat) if 1 <= beat <= studio.attic.beat and studio.repeat is none => <p>
           "Beat {beat} has been played. Choose a later one, or start over."
         </p>
+        some(beat) if beat >= 1 => <Suggestion number={number} pan={pan} beat={beat}/>
         else => <p>"A beat is a whole number, from 1 up."</p>
       }
     </div>
@@ -70,23 +68,61 @@ view KeepAsCue(number: PanNumber, pan: Pan) {
 // It's worked out afresh on every beat, since the pan goes on filling while the listener decides.
 view Suggestion(number: PanNumber, pan: Pan, beat: Int) {
   live suggested = suggest_size(studio.attic, number, beat)
+  live has_passed = beat <= studio.attic.beat
+  live size = @suggested?.size
+  live is_just_this_time = studio.repeat is not none
+    and @size is some(size)
+    and not tips_from_start(studio.layout.with_size(number, size), number, beat)
 
   fn accept() {
-    if @suggested is some(advice) { studio.set_pan(number, Pan { ..pan, size: advice.size }) }
+    if @size is some(size) { studio.set_pan(number, Pan { ..pan, size }) }
   }
 
-  match @suggested {
-    some(advice) if advice.size == pan.size => {
+  if @suggested is some(advice) {
+    if advice.size == pan.size {
       <p class="success">"At this size, it will tip on beat {beat}."</p>
-      <EarlierTips beats={advice.earlier_tips}/>
-    }
-    some(advice) => {
+    } else {
       <p class="found">"At size {advice.size}, it would tip on beat {beat}."</p>
-      <EarlierTips beats={advice.earlier_tips}/>
-      <LostCues number={number} size={advice.size}/>
-      <button class="primary small" on.click={accept()}>"Use size {advice.size}"</button>
     }
-    none => <NoSize number={number} beat={beat}/>
+    if @is_just_this_time { <p>"That's for this time round only."</p> }
+    <Offer number={number} pan={pan} advice={advice} on.accept={accept()}/>
+  } else if not @has_passed {
+    <NoSize number={number} beat={beat}/>
+  }
+  if studio.repeat is not none and (@size is none or @is_just_this_time) {
+    <NextTimeRound number={number} pan={pan} beat={beat}>
+      if @has_passed {
+        <p class="found">"Found no size that tips on beat {beat}."</p>
+      } else if @is_just_this_time {
+        <p class="found">"Found no size that tips on beat {beat} from next time round."</p>
+      }
+    </NextTimeRound>
+  }
+}
+
+// `children` is what's shown if no size is found.
+view NextTimeRound(number: PanNumber, pan: Pan, beat: Int, children: view()) {
+  live suggested = suggest_size_from_start(studio.layout, number, beat)
+
+  if @suggested is some(advice) {
+    <p class="found">"From next time round, size {advice.size} would tip on beat {beat}."</p>
+    <Offer
+      number={number}
+      pan={pan}
+      advice={advice}
+      on.accept={studio.set_pan(number, Pan { ..pan, size: advice.size })}
+    />
+  } else {
+    children()
+  }
+}
+
+// What else a size would do, and the button that uses it.
+view Offer(number: PanNumber, pan: Pan, advice: Advice, on.accept) {
+  <EarlierTips beats={advice.earlier_tips}/>
+  if advice.size != pan.size {
+    <LostCues number={number} size={advice.size}/>
+    <button class="primary small" on.click={on.accept()}>"Use size {advice.size}"</button>
   }
 }
 

@@ -3,7 +3,7 @@ import test_tabs { BrowserTab, css, open_tab, wait }
 import ./attic { Attic }
 import ./helpers { attic_after, layout_of, pan_on, with_repeat }
 import ./layout { Hole }
-import ./page_helpers { FakeSpeaker, give_cue, play_beats, repeat_after }
+import ./page_helpers { FakeSpeaker, code_shown, give_cue, play_beats, repeat_after }
 import ./piece { Piece }
 import ./piece_code { encode }
 import ./speaker { Speaker }
@@ -239,11 +239,12 @@ test "a size that works just this time round says so, beside one for the later t
   expect advice_for(tab, 30) == this_time + [next_time, "Use size 13"]
   tab.click("Use size 13")
   expect advice(tab) == this_time + [next_time]
-  for _ in 0..49 {
-    play_beats(tab, 1)
-    expect tab.count(css("[data-pan='2'] .tipping")) == 0
-  }
 
+  // It last tipped on beat 18, and keeps all seven of the drips that land from then until beat 40.
+  play_beats(tab, 20)
+  expect tab.has_text(css(".summary"), "It has 7 drops in it.")
+  play_beats(tab, 29)
+  expect tab.count(css("[data-pan='2'] .tipping")) == 0
   expect advice(tab) == ["At this size, it will tip on beat 30."]
   play_beats(tab, 1)
   expect tab.is_visible("Beat 30 of 40") and tab.count(css("[data-pan='2'] .tipping")) == 1
@@ -351,4 +352,34 @@ test "with a repeat, the advice for each beat is what playing every size round s
   }
 
   expect kinds.size == 7
+}
+
+test "next time round's size warns of the cues that it would miss, after the repeat too" {
+  tab = open_halfway_round()
+  for (number, beat) in [(7, 97), (2, 18)] { give_cue(tab, number, beat) }
+  expect advice_for(tab, 18) == ["From next time round, size 8 would tip on beat 18."]
+  expect advice_for(tab, 30) == [
+    "At size 5, it would tip on beat 30.",
+    just_this_time,
+    "That would miss the cue of pan 2.",
+    "Use size 5",
+    "From next time round, size 13 would tip on beat 30.",
+    "That would miss the cues of pans 2 and 7.",
+    "Use size 13",
+  ]
+
+  before = code_shown(tab)
+  tab.click("Use size 13")
+  expect code_shown(tab) == before.replace("brass.8.", "brass.13.")
+    and tab.is_visible("Beat 20 of 40")
+  tab.click("Undo")
+  expect code_shown(tab) == before
+}
+
+test "next time round's button keeps the focus while the beat passes" {
+  tab = open_halfway_round()
+  tab.type("Tip it on beat", "30")
+  tab.focus("Use size 13")
+  for _ in 0..12 { tab.press("n") }
+  expect tab.is_visible("Beat 32 of 40") and tab.is_focused("Use size 13")
 }

@@ -14,6 +14,7 @@ import ./scene { Scene }
 import ./sound_panel { SoundPanel }
 import ./speaker { Speaker, WebSpeaker }
 import ./studio
+import ./suggestion
 import ./tally { Tally }
 import ./timeline { Timeline }
 import ./toolbar { PieceTools, Transport }
@@ -22,12 +23,13 @@ with Speaker = WebSpeaker {}
 
 // An Attic can't lose a drop, so the page could only lose one by making a new Attic. It does that
 // just when it loads or goes round, and when the listener starts over, hears a cue or opens another
-// piece. Cues are judged in a dry attic too, but only its reports come out.
+// piece. Cues and next time round's sizes are judged in a dry attic too, but that never comes out.
 claim never uses Attic.new except [
   studio.first_attic,
   studio.start_over,
   Attic.play,
   cues.reports_from_start,
+  suggestion.suggest_size_from_start,
 ]
 
 // Nothing is played or predicted without regard to the repeat.

@@ -277,6 +277,9 @@ pub fn Attic.rearrange(edit self, layout: Layout) {
   claim @leaked == old @leaked and @on_floor == old @on_floor
   claim every number, _ in layout.pans { @water_in(number) == (old self).water_in(number) }
 
+  // It makes no difference whether a change comes just before Start over or just after it.
+  claim if identical(old self, Attic(old @layout)) { identical(self, Attic(layout)) }
+
   // Water in the air stays where it is, and more joins it only if a pan is taken away.
   claim @falling.starts_with(old @falling)
   claim if every number, _ in old @layout.pans { layout.pans.has(number) } {

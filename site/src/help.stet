@@ -67,7 +67,8 @@ pub view Help() {
         <strong>"Repeat after beat"</strong>
         " keeps the piece going round. Type a beat from 8 to 512 and press Enter, or leave it blank "
         "for no repeat. After that beat comes beat 1, with everything dry. Later beats never come, "
-        "so the timeline shades them, and a cue on one is missed."
+        "so the timeline shades them, and a cue on one is missed. If a size would tip on your beat "
+        "only this time round, or the beat has passed, the advice looks for one for next time round."
       </p>
       <p>
         "In the attic, the arrow keys go from place to place. "

@@ -1,8 +1,9 @@
 // Finds a size at which a pan would tip on a chosen beat. A quick estimate proposes the size, and
 // playing the whole attic forward decides whether it's offered.
 import ./attic { Attic }
+import ./cues { reports_from_start }
 import ./forecast { coming_reports, report_on }
-import ./layout { Pan, PanNumber, PanSize, largest_size, smallest_size }
+import ./layout { Layout, Pan, PanNumber, PanSize, largest_size, smallest_size }
 
 // How many beats ahead the page looks.
 pub const horizon = 512
@@ -56,6 +57,26 @@ pub fn suggest_size(attic: Attic, number: PanNumber, beat: Int) -> Advice? {
 
   var tips = coming_tips(resized(attic, number, best.size), number, ahead)
   if tips.pop() == beat { Advice { size: best.size, earlier_tips: tips } } else { none }
+}
+
+// The advice as it would be after Start over, which is how each later time round begins. The dry
+// attic never leaves this function, so it can't take the place of the listener's.
+pub fn suggest_size_from_start(layout: Layout, number: PanNumber, beat: Int) -> Advice? {
+  claim if result is some(advice) {
+    dry = Attic(layout.with_size(number, advice.size))
+    layout.reaches(beat)
+      and tips_on(dry, number, beat)
+      and advice.earlier_tips == tips_before(dry, number, beat)
+  }
+
+  suggest_size(Attic(layout), number, beat)
+}
+
+pub fn tips_from_start(layout: Layout, number: PanNumber, beat: Size) -> Bool {
+  claim result == tips_on(Attic(layout), number, beat)
+
+  report = reports_from_start(layout, beat).last() else return false
+  report.spills.any(spill => spill.pan == number)
 }
 
 // Those of the next `ahead` beats on which this pan tips.
