@@ -26,9 +26,9 @@ pub view PanPicture(number: PanNumber, pan: Pan) {
         <path class="spray" d="M-7 -5l-5 -7M0 -7v-9M7 -5l5 -7"/>
       </g>
     }
-    <circle class="tag" cx="-17" cy="19" r="8.5"/>
-    <text class="tag-number" x="-17" y="23">{number}</text>
-    <text class="note" x="-4" y="24">{studio.tuning.note_of(pan, @water)}</text>
+    <circle class="tag" cx="-17" cy="18" r="8.5"/>
+    <text class="tag-number" x="-17" y="22">{number}</text>
+    <text class="note" x="-4" y="23">{studio.tuning.note_of(pan, @water)}</text>
   </g>
 }
 

@@ -180,9 +180,9 @@ fn expect_just_selected(tab: BrowserTab, title: Str) {
 }
 
 test "on a narrow screen, a tap on the foot of a pan's number selects that pan" {
-  tab = open_at_width(each(320, 390, 630), true)
+  (tab, inset) = (open_at_width(each(320, 390, 630, 640), true), each(1.0, 0.05))
   tag = tab.bounding_box(css("[data-pan='2'] .tag"))
-  press_along(tab, [(tag.x + tag.width / 2.0, tag.y + tag.height - 1.0)], true)
+  press_along(tab, [(tag.x + tag.width / 2.0, tag.y + tag.height - inset)], true)
   expect tab.count(css(".pan")) == 8
   expect_just_selected(tab, "Pan 2")
 }
@@ -211,12 +211,12 @@ test "at any width, all of each pan's number is inside that pan's place" {
       numbers = tab.bounding_boxes(css(part))
       expect numbers.size == 36
 
-      // A browser may round a tap to a whole pixel, so half of one is kept clear.
+      // A tap within a pixel of the next place can go to that one, so a whole pixel is kept clear.
       for i, number in numbers {
         place = places[i]
-        expect place.x + 0.5 <= number.x and number.x + number.width + 0.5 <= place.x + place.width
-        expect place.y + 0.5 <= number.y
-        expect number.y + number.height + 0.5 <= place.y + place.height
+        expect place.x + 1.0 <= number.x and number.x + number.width + 1.0 <= place.x + place.width
+        expect place.y + 1.0 <= number.y
+        expect number.y + number.height + 1.0 <= place.y + place.height
       }
     }
   }
