@@ -3,7 +3,10 @@ import test_tabs { BrowserTab, css, open_tab, wait }
 import ./attic { Attic }
 import ./helpers { attic_after, layout_of, pan_on, with_repeat }
 import ./layout { Hole }
-import ./page_helpers { FakeSpeaker, code_shown, give_cue, play_beats, repeat_after }
+import ./page_helpers {
+  FakeSpeaker, advice, code_shown, counter, cue_statuses, give_cue, is_tipping, next_spill,
+  play_beats, repeat_after, store_code, stored_code, tally,
+}
 import ./piece { Piece }
 import ./piece_code { encode }
 import ./speaker { Speaker }
@@ -17,17 +20,17 @@ test "a suggested size tips the pan on the chosen beat" {
   tab = open_tab("/")
   tab.click(second_pan)
   tab.type("Tip it on beat", "30")
-  expect tab.texts(css(".advice p")) == ["At size 13, it would tip on beat 30."]
+  expect advice(tab) == ["At size 13, it would tip on beat 30.", "Use size 13"]
   tab.click("Use size 13")
   expect tab.value("Size") == "13"
-  expect tab.texts(css(".advice p")) == ["At this size, it will tip on beat 30."]
+  expect advice(tab) == ["At this size, it will tip on beat 30."]
 
   tab.type("Tempo", "60")
   tab.click("Let it rain")
   wait(28.5s)
-  expect tab.count(css("[data-pan='2'] .tipping")) == 0
+  expect not is_tipping(tab, 2)
   wait(1s)
-  expect tab.is_visible("Beat 30") and tab.count(css("[data-pan='2'] .tipping")) == 1
+  expect counter(tab) == "Beat 30" and is_tipping(tab, 2)
   expect tab.is_visible("Beat 30 has been played. Choose a later one, or start over.")
 }
 
@@ -41,21 +44,20 @@ test "a suggestion keeps up with a pan that tips while the listener waits" {
 
   // It emptied on beat 18, so only four more drips will have come.
   tab.click("Use size 5")
-  expect tab.texts(css("[data-lane='2'] .next")) == ["beat 30"]
+  expect next_spill(tab, 2) == "beat 30"
 }
 
 test "the page says when it found no size, and offers beats that work" {
   tab = open_tab("/")
   tab.click(second_pan)
   tab.type("Tip it on beat", "31")
-  expect tab.texts(css(".advice p")) == ["Found no size that tips on beat 31."]
-  expect tab.texts(css(".advice button")) == ["Try beat 30", "Try beat 33"]
+  expect advice(tab) == ["Found no size that tips on beat 31.", "Try beat 30", "Try beat 33"]
   tab.click("Try beat 33")
-  expect tab.texts(css(".advice button")) == ["Use size 14"]
+  expect advice(tab) == ["At size 14, it would tip on beat 33.", "Use size 14"]
 
   tab.press_in("Hole over column 4", "delete")
-  expect tab.is_visible("Too little water reaches this pan.")
-  expect tab.count(css(".advice button")) == 0
+  expect advice(tab)
+    == ["Found no size that tips on beat 33.", "Too little water reaches this pan."]
 }
 
 test "a beat that makes no sense gets an explanation" {
@@ -63,12 +65,12 @@ test "a beat that makes no sense gets an explanation" {
   tab.click(second_pan)
   for nonsense in ["soon", "2.5", "0", "-3"] {
     tab.type("Tip it on beat", nonsense)
-    expect tab.texts(css(".advice p")) == ["A beat is a whole number, from 1 up."]
+    expect advice(tab) == ["A beat is a whole number, from 1 up."]
   }
 
   for distant in ["513", "9223372036854775807"] {
     tab.type("Tip it on beat", distant)
-    expect tab.texts(css(".advice p")) == ["That's too far off. Choose one of the next 512 beats."]
+    expect advice(tab) == ["That's too far off. Choose one of the next 512 beats."]
   }
 }
 
@@ -94,15 +96,18 @@ test "late in a piece, sizes are offered for just the next 512 beats" {
   wait(599.5s)
   tab.click("Pause")
   tab.click("Select pan 1")
-  for (beat, advice) in [
+  for (beat, words) in [
     (600, "Beat 600 has been played. Choose a later one, or start over."),
-    (601, "At size 38, it would tip on beat 601."),
-    (602, "Found no size that tips on beat 602."),
+    (601, "At size 38, it would tip on beat 601. Use size 38"),
+    (602, "Found no size that tips on beat 602. Try beat 601 Try beat 616"),
     (1113, "That's too far off. Choose one of the next 512 beats."),
-    (1112, "At size 32, it would tip on beat 1112. It also tips once before then, on beat 601."),
+    (
+      1112,
+      "At size 32, it would tip on beat 1112. It also tips once before then, on beat 601. Use size 32",
+    ),
   ] {
     tab.type("Tip it on beat", "{beat}")
-    expect tab.texts(css(".advice p")).join(" ") == advice
+    expect advice(tab).join(" ") == words
   }
 
   // It's too full for that size, so it empties at once, and then takes 32 drips.
@@ -110,10 +115,10 @@ test "late in a piece, sizes are offered for just the next 512 beats" {
   tab.click("Let it rain")
   wait(510.5s)
   expect tab.texts(css(".lane .next")) == ["beat 1112"]
-  expect tab.texts(css(".advice p")) == ["At this size, it will tip on beat 1112."]
-  expect tab.texts(css(".tally dd")) == ["70", "1", "31", "38"]
+  expect advice(tab) == ["At this size, it will tip on beat 1112."]
+  expect tally(tab) == ["70", "1", "31", "38"]
   wait(1s)
-  expect tab.is_visible("Beat 1112") and tab.texts(css(".tally dd")) == ["70", "32", "0", "38"]
+  expect counter(tab) == "Beat 1112" and tally(tab) == ["70", "32", "0", "38"]
 }
 
 test "taking a suggestion changes the pan's size, and nothing else" {
@@ -126,8 +131,7 @@ test "taking a suggestion changes the pan's size, and nothing else" {
   expect tab.is_visible("Use size 10")
   tab.type("Tipping point", "25")
   tab.click("Use size 20")
-  expect tab.stored(:local, "attic")
-    == `"90-minor-h3.2.0-p7.1.3.tin.20.25.left-p2.3.2.iron.9.100.down"`
+  expect stored_code(tab) == "90-minor-h3.2.0-p7.1.3.tin.20.25.left-p2.3.2.iron.9.100.down"
 }
 
 test "a pan that's slow to get water is still offered the beats that it can reach" {
@@ -135,7 +139,7 @@ test "a pan that's slow to get water is still offered the beats that it can reac
   tab = open_tab("/?attic=60-major-h0.16.0-p1.0.0.tin.30.100.down-p2.1.0.tin.64.100.down")
   tab.click("Select pan 2")
   tab.type("Tip it on beat", "20")
-  expect tab.texts(css(".advice button")) == ["Try beat 467"]
+  expect advice(tab) == ["Found no size that tips on beat 20.", "Try beat 467"]
 }
 
 test "the advice says when the pan also tips earlier, until those spills have been played" {
@@ -144,37 +148,35 @@ test "the advice says when the pan also tips earlier, until those spills have be
   tab.click(second_pan)
   tab.type("Tip it on beat", "300")
   three_times = "It also tips 3 times before then, first on beat 75."
-  expect tab.texts(css(".advice p")) == ["At size 33, it would tip on beat 300.", three_times]
+  expect advice(tab) == ["At size 33, it would tip on beat 300.", three_times, "Use size 33"]
 
   tab.click("Use size 33")
   will_tip = "At this size, it will tip on beat 300."
-  expect tab.texts(css(".advice p")) == [will_tip, three_times]
+  expect advice(tab) == [will_tip, three_times]
 
   tab.type("Tempo", "60")
   tab.click("Let it rain")
   for (time, beat) in [(149.5s, 150), (74s, 224)] {
     wait(time)
-    expect tab.is_visible("Beat {beat}")
-    expect tab.texts(css(".advice p")) == [will_tip, "It also tips once before then, on beat 225."]
+    expect counter(tab) == "Beat {beat}"
+    expect advice(tab) == [will_tip, "It also tips once before then, on beat 225."]
   }
 
   wait(1s)
-  expect tab.texts(css(".advice p")) == [will_tip]
+  expect advice(tab) == [will_tip]
 }
 
 test "the advice says which met cues its size would miss, and the size can still be used" {
   tab = open_tab("/")
   for (number, beat) in [(3, 34), (5, 96), (7, 97), (8, 128)] { give_cue(tab, number, beat) }
-  expect tab.texts(css(".lane .cue-status"))
-    == ["Cue 34: met", "Cue 96: met", "Cue 97: met", "Cue 128: missed"]
+  expect cue_statuses(tab) == ["Cue 34: met", "Cue 96: met", "Cue 97: met", "Cue 128: missed"]
   tab.click(second_pan)
   tab.type("Tip it on beat", "30")
   offer = "At size 13, it would tip on beat 30."
-  expect tab.texts(css(".advice p")) == [offer, "That would miss the cues of pans 5 and 7."]
+  expect advice(tab) == [offer, "That would miss the cues of pans 5 and 7.", "Use size 13"]
   tab.click("Use size 13")
-  expect tab.texts(css(".advice p")) == ["At this size, it will tip on beat 30."]
-  expect tab.texts(css(".lane .cue-status"))
-    == ["Cue 34: met", "Cue 96: missed", "Cue 97: missed", "Cue 128: missed"]
+  expect advice(tab) == ["At this size, it will tip on beat 30."]
+  expect cue_statuses(tab) == ["Cue 34: met", "Cue 96: missed", "Cue 97: missed", "Cue 128: missed"]
 }
 
 test "the advice names one cue or several, in order, and the pan's own among them" {
@@ -188,7 +190,7 @@ test "the advice names one cue or several, in order, and the pan's own among the
     give_cue(tab, number, beat)
     tab.click(second_pan)
     tab.type("Tip it on beat", "30")
-    expect tab.texts(css(".advice p"))[1..].join("") == warning
+    expect advice(tab)[1..].join("") == "{warning}Use size 13"
   }
 }
 
@@ -198,12 +200,11 @@ test "no size and no nearby beat is offered after the repeat" {
   tab.click(second_pan)
   for beat in [33, 600] {
     tab.type("Tip it on beat", "{beat}")
-    expect tab.texts(css(".advice :is(p, button)"))
-      == ["Beat {beat} never comes, since the piece repeats after beat 31."]
+    expect advice(tab) == ["Beat {beat} never comes, since the piece repeats after beat 31."]
   }
 
   tab.type("Tip it on beat", "31")
-  expect tab.texts(css(".advice button")) == ["Try beat 30"]
+  expect advice(tab) == ["Found no size that tips on beat 31.", "Try beat 30"]
   tab.click("Select pan 8")
   expect tab.is_visible("Too little water reaches this pan before the repeat.")
 
@@ -212,10 +213,8 @@ test "no size and no nearby beat is offered after the repeat" {
   repeat_after(tab, "33")
   tab.click("Use size 14")
   play_beats(tab, 33)
-  expect tab.count(css("[data-pan='2'] .tipping")) == 1
+  expect is_tipping(tab, 2)
 }
-
-fn advice(tab: BrowserTab) -> List<Text> { tab.texts(css(".advice :is(p, button)")) }
 
 fn advice_for(tab: BrowserTab, beat: Int) -> List<Text> {
   tab.type("Tip it on beat", "{beat}")
@@ -244,10 +243,10 @@ test "a size that works just this time round says so, beside one for the later t
   play_beats(tab, 20)
   expect tab.has_text(css(".summary"), "It has 7 drops in it.")
   play_beats(tab, 29)
-  expect tab.count(css("[data-pan='2'] .tipping")) == 0
+  expect not is_tipping(tab, 2)
   expect advice(tab) == ["At this size, it will tip on beat 30."]
   play_beats(tab, 1)
-  expect tab.is_visible("Beat 30 of 40") and tab.count(css("[data-pan='2'] .tipping")) == 1
+  expect counter(tab) == "Beat 30 of 40" and is_tipping(tab, 2)
 }
 
 test "a beat that has passed gets a size for next time round, while there's a repeat" {
@@ -260,8 +259,9 @@ test "a beat that has passed gets a size for next time round, while there's a re
   expect advice_for(tab, 21) == ["Beat 21 has been played. Choose a later one, or start over."]
 }
 
-// The model is written from the ticket's words. It resizes a pan now, and plays on through going
-// round. `this_time` and `next_time` have the beats on which the pan then tips.
+// The model follows README.md's rules for the size advice, and shares no code with the page's
+// search. It resizes a pan now, and plays on through going round. `this_time` and `next_time` have
+// the beats on which the pan then tips.
 data Outcome { size: Int, this_time: List<Int> = [], next_time: List<Int> = [] }
 
 fn outcome_of(attic: Attic, number: PanNumber, size: PanSize, repeat: Int) -> Outcome {
@@ -329,7 +329,7 @@ test "with a repeat, the advice for each beat is what playing every size round s
     gap = 1 + dice.below(3)
     pans = [pan_on(0, 0, 4 + dice.below(3)), pan_on(1, 0, 4 + dice.below(12))]
     layout = layout_of([(0, Hole { gap, delay: dice.below(gap) })], pans)
-    tab.store(:local, "attic", "\"{encode(Piece { layout })}\"")
+    store_code(tab, encode(Piece { layout }))
     tab.click("Start over")
 
     // The repeat is set late, so it may have passed already.
@@ -371,7 +371,7 @@ test "next time round's size warns of the cues that it would miss, after the rep
   before = code_shown(tab)
   tab.click("Use size 13")
   expect code_shown(tab) == before.replace("brass.8.", "brass.13.")
-    and tab.is_visible("Beat 20 of 40")
+    and counter(tab) == "Beat 20 of 40"
   tab.click("Undo")
   expect code_shown(tab) == before
 }
@@ -381,5 +381,5 @@ test "next time round's button keeps the focus while the beat passes" {
   tab.type("Tip it on beat", "30")
   tab.focus("Use size 13")
   for _ in 0..12 { tab.press("n") }
-  expect tab.is_visible("Beat 32 of 40") and tab.is_focused("Use size 13")
+  expect counter(tab) == "Beat 32 of 40" and tab.is_focused("Use size 13")
 }

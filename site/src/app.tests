@@ -1,4 +1,5 @@
 import test_tabs { css, open_tab, wait }
+import ./page_helpers { counter, is_tipping, play_beats, tally }
 
 with test_tabs
 
@@ -10,28 +11,28 @@ test "the rain keeps time until it's paused" {
   wait(10.1s)
   tab.click("Pause")
   wait(5s)
-  expect tab.texts(css(".beat")) == ["Beat 29"]
+  expect counter(tab) == "Beat 29"
 }
 
 test "the tally and the picture show every drop" {
   tab = open_tab("/")
-  for _ in 0..18 { tab.click("Play one beat") }
+  play_beats(tab, 18)
 
   // The holes have dripped 5, 6, 9 and 2 times. Pan 2 has just tipped its 6, and 1 drip is falling.
-  expect tab.texts(css(".tally dd")) == ["22", "7", "15", "0"]
+  expect tally(tab) == ["22", "7", "15", "0"]
   expect tab.count(css(".fall[transform='translate(300 276)'] .drop")) == 6
   expect tab.count(css(".fall[transform='translate(600 196)'] .drop")) == 1
   expect tab.count(css(".drop")) == 7
-  expect tab.count(css(".tipping")) == 1 and tab.count(css("[data-pan='2'] .tipping")) == 1
+  expect tab.count(css(".tipping")) == 1 and is_tipping(tab, 2)
 
   tab.click("Start over")
-  expect tab.texts(css(".tally dd")) == ["0", "0", "0", "0"]
-  expect tab.count(css(".drop")) == 0 and tab.is_visible("Beat 0")
+  expect tally(tab) == ["0", "0", "0", "0"]
+  expect tab.count(css(".drop")) == 0 and counter(tab) == "Beat 0"
 }
 
 test "the puddle shows only the water that has reached the floor" {
   tab = open_tab("/?attic=60-major-h0.1.0")
-  for _ in 0..5 { tab.click("Play one beat") }
+  play_beats(tab, 5)
   expect tab.attribute(css(".puddle"), "rx") == "0"
   tab.click("Play one beat")
   expect tab.attribute(css(".puddle"), "rx") == "23"
@@ -41,7 +42,7 @@ test "the puddle shows only the water that has reached the floor" {
 test "a pan's water rises, and its note falls" {
   tab = open_tab("/")
   expect tab.texts(css("[data-pan='2'] .note")) == ["D6"]
-  for _ in 0..12 { tab.click("Play one beat") }
+  play_beats(tab, 12)
 
   // It holds 4 drops of 8, so the water is halfway from its bottom at 3.5 to its rim at 27.
   expect tab.texts(css("[data-pan='2'] .note")) == ["A5"]

@@ -1,5 +1,7 @@
 import test_tabs { BrowserTab, css, open_tab, wait }
-import ./page_helpers { FakeSpeaker, code_shown, give_cue, pick_attic, play_beats, repeat_after }
+import ./page_helpers {
+  FakeSpeaker, code_shown, counter, give_cue, is_tipping, pick_attic, play_beats, repeat_after,
+}
 import ./speaker { Speaker }
 
 with test_tabs, Speaker = FakeSpeaker {}
@@ -90,9 +92,9 @@ test "a cue that's after the repeat is kept and missed, and the settings say why
   repeat_after(tab, "96")
   expect status_of(tab, 5) == "Cue 96: met" and not tab.is_visible(why)
   tab.click("Hear it")
-  expect tab.is_visible("Beat 88 of 96")
+  expect counter(tab) == "Beat 88 of 96"
 
   // Eight beats take 2.86 seconds.
   wait(3s)
-  expect tab.is_visible("Beat 96 of 96") and tab.count(css("[data-pan='5'] .tipping")) == 1
+  expect counter(tab) == "Beat 96 of 96" and is_tipping(tab, 5)
 }

@@ -1,5 +1,7 @@
 import test_tabs { BrowserTab, css, open_tab, role }
-import ./page_helpers { FakeSpeaker, code_shown, delete_attic, open_list, pick_attic, play_beats }
+import ./page_helpers {
+  FakeSpeaker, code_shown, counter, delete_attic, open_list, pick_attic, play_beats,
+}
 import ./speaker { Speaker }
 
 with test_tabs, Speaker = FakeSpeaker {}
@@ -157,7 +159,7 @@ test "the open attic outlasts its entry, with its water and Undo, and is put asi
   for shortcut in ["r", "n", "p", "ctrl+z", "escape"] { tab.press(shortcut) }
   delete(tab, "Slow tin")
   expect in_menu(tab).is_empty() and tab.screen() == before
-  expect tab.value("Tempo") == "100" and tab.is_visible("Beat 10") and tab.is_enabled("Undo")
+  expect tab.value("Tempo") == "100" and counter(tab) == "Beat 10" and tab.is_enabled("Undo")
 
   pick_attic(tab, "Downpour")
   expect in_menu(tab) == labels([2]) and tempo_of(tab, "Your attic 2") == "100"
@@ -176,7 +178,7 @@ test "the keys alone can name and delete" {
   for key in ["n", "tab"] { tab.press(key) }
   expect tab.is_focused("Rename {label("Your attic 2")}")
   tab.press("escape")
-  expect tab.is_focused("Attics") and tab.is_visible("Beat 0")
+  expect tab.is_focused("Attics") and counter(tab) == "Beat 0"
 }
 
 test "on a phone, the last of 30 attics can be given the widest name, and deleted" {

@@ -1,5 +1,5 @@
 import test_tabs { css, open_tab }
-import ./page_helpers { FakeSpeaker }
+import ./page_helpers { FakeSpeaker, counter }
 import ./speaker { Speaker }
 
 with test_tabs, Speaker = FakeSpeaker {}
@@ -9,9 +9,9 @@ test "the shortcuts do what the help says" {
   tab.press("p")
   expect tab.is_visible("Pause")
   tab.press("n")
-  expect tab.is_visible("Let it rain") and tab.is_visible("Beat 2")
+  expect tab.is_visible("Let it rain") and counter(tab) == "Beat 2"
   tab.press("r")
-  expect tab.is_visible("Beat 0")
+  expect counter(tab) == "Beat 0"
 
   tab.click("Poke a hole over column 1")
   tab.press("ctrl+z")
@@ -29,14 +29,14 @@ test "a letter typed in the beat's field isn't a shortcut" {
   tab = open_tab("/")
   tab.click("Select pan 1")
   tab.press_in("Tip it on beat", "n")
-  expect tab.is_visible("Beat 0")
+  expect counter(tab) == "Beat 0"
 }
 
 test "holding P starts the rain once" {
   tab = open_tab("/")
   tab.key_down("p")
   for _ in 0..9 { tab.key_repeat("p") }
-  expect tab.is_visible("Pause") and tab.texts(css(".beat")) == ["Beat 1"]
+  expect tab.is_visible("Pause") and counter(tab) == "Beat 1"
 }
 
 test "a held shortcut acts once, unless it steps through beats or changes" {

@@ -1,5 +1,5 @@
 import test_tabs { BrowserTab, css, open_tab }
-import ./page_helpers { give_cue }
+import ./page_helpers { give_cue, play_beats, tally }
 
 with test_tabs
 
@@ -15,10 +15,10 @@ test "a hole drips on the beats that its settings show" {
   // A shorter gap pulls the start back to beat 3, and that drip takes five beats to the floor.
   tab.type("Drips every", "3")
   expect tab.value("Starting on") == "3"
-  for _ in 0..7 { tab.click("Play one beat") }
-  expect tab.texts(css(".tally dd"))[3] == "0"
+  play_beats(tab, 7)
+  expect tally(tab)[3] == "0"
   tab.click("Play one beat")
-  expect tab.texts(css(".tally dd"))[3] == "1"
+  expect tally(tab)[3] == "1"
 
   tab.click("Patch it")
   expect tab.is_visible("Poke a hole over column 1") and tab.is_visible("It's a wet evening")
@@ -33,7 +33,7 @@ test "a hole over two pans names the upper one, and its route ends there" {
 
 test "a pan's settings change its notes, its limit and where it spills" {
   tab = open_tab("/")
-  for _ in 0..3 { tab.click("Play one beat") }
+  play_beats(tab, 3)
   tab.click("Pan 2 on shelf 1, column 4")
   expect tab.texts(css(".summary"))
     == ["Sinks from D6 to E5, then spills in pan 5. It has 1 drop in it."]

@@ -1,4 +1,5 @@
-import test_tabs { BrowserTab }
+import json
+import test_tabs { BrowserTab, css }
 import ./score { Sound }
 import ./speaker { Speaker }
 
@@ -41,4 +42,30 @@ pub fn give_cue(tab: BrowserTab, number: Int, beat: Int) {
 pub fn repeat_after(tab: BrowserTab, typed: Str) {
   tab.type("Repeat after beat", typed)
   tab.press("enter")
+}
+
+// Saves a piece, as another tab would.
+pub fn store_code(tab: BrowserTab, code: Str) { tab.store(:local, "attic", json.encode(code)) }
+
+pub fn stored_code(tab: BrowserTab) -> Text? { json.decode<Text>(try tab.stored(:local, "attic")) }
+
+pub fn counter(tab: BrowserTab) -> Text { tab.texts(css(".beat")).join("") }
+
+// The drops that are in, falling, in pans and on the floor.
+pub fn tally(tab: BrowserTab) -> List<Text> { tab.texts(css(".tally dd")) }
+
+pub fn is_tipping(tab: BrowserTab, number: Int) -> Bool {
+  count = tab.count(css("[data-pan='{number}'] .tipping"))
+  expect count <= 1
+  count == 1
+}
+
+// The size advice's lines and buttons, in order.
+pub fn advice(tab: BrowserTab) -> List<Text> { tab.texts(css(".advice :is(p, button)")) }
+
+// What the lanes say about their cues, from pan 1 on.
+pub fn cue_statuses(tab: BrowserTab) -> List<Text> { tab.texts(css(".lane .cue-status")) }
+
+pub fn next_spill(tab: BrowserTab, number: Int) -> Text {
+  tab.texts(css("[data-lane='{number}'] .next")).join("")
 }

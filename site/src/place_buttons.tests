@@ -1,7 +1,7 @@
 import random
 import test_tabs { BrowserTab, css, open_blank_tab, open_tab }
 import ./layout { Layout }
-import ./page_helpers { FakeSpeaker }
+import ./page_helpers { FakeSpeaker, play_beats, store_code, stored_code, tally }
 import ./piece { Piece }
 import ./piece_code { encode }
 import ./places { add_item, move_item }
@@ -58,12 +58,12 @@ test "the keys walk about, carry a pan and take it away" {
 
 test "the water of a pan that's taken away is counted all the way to the floor" {
   tab = open_tab("/")
-  for _ in 0..2 { tab.click("Play one beat") }
-  expect tab.texts(css(".tally dd")) == ["3", "2", "1", "0"]
+  play_beats(tab, 2)
+  expect tally(tab) == ["3", "2", "1", "0"]
   tab.press_in(first_pan, "delete")
-  expect tab.texts(css(".tally dd")) == ["3", "3", "0", "0"]
-  for _ in 0..4 { tab.click("Play one beat") }
-  expect tab.texts(css(".tally dd")) == ["8", "2", "5", "1"]
+  expect tally(tab) == ["3", "3", "0", "0"]
+  play_beats(tab, 4)
+  expect tally(tab) == ["8", "2", "5", "1"]
 }
 
 test "each arrow carries a pan its own way, and selects it" {
@@ -104,9 +104,9 @@ test "the keys carry a hole past its neighbors, as one step of Undo" {
 
   // The pan has nowhere to go, so the next Undo takes away the one that was added last.
   for shelf in [2, 3] { tab.click("Put a pan on shelf {shelf}, column 4") }
-  before = tab.stored(:local, "attic")
+  before = stored_code(tab)
   tab.press_in("Pan 7 on shelf 4, column 4", "shift+up")
-  expect tab.is_focused("Pan 7 on shelf 4, column 4") and tab.stored(:local, "attic") == before
+  expect tab.is_focused("Pan 7 on shelf 4, column 4") and stored_code(tab) == before
   tab.click("Undo")
   expect tab.is_visible("Put a pan on shelf 3, column 4")
 }
@@ -134,7 +134,7 @@ test "in any crowd, the keys carry a thing to the nearest place that a drag coul
   }
 
   tab = open_tab("/")
-  tab.store(:local, "attic", "\"{encode(Piece { layout })}\"")
+  store_code(tab, encode(Piece { layout }))
   for i in 0..32 {
     from = all_places[dice.below(all_places.size)]
     (key, down, right) = [("left", 0, -1), ("right", 0, 1), ("up", -1, 0), ("down", 1, 0)][i % 4]
@@ -142,7 +142,7 @@ test "in any crowd, the keys carry a thing to the nearest place that a drag coul
     _ = move_item(edit layout, from, to)
     tab.press_in(css("#{id_of(from)}"), "shift+{key}")
     expect tab.is_focused(css("#{id_of(to)}"))
-    expect tab.stored(:local, "attic") == "\"{encode(Piece { layout })}\""
+    expect stored_code(tab) == encode(Piece { layout })
   }
 }
 
@@ -244,7 +244,7 @@ test "a press that stays within 8 pixels selects its pan or hole, and changes no
   set_time_limit(120s)
   (by_finger, width) = (each(true, false), each(320, 1280))
   tab = open_at_width(width, by_finger)
-  tab.store(:local, "attic", "\"{apart}\"")
+  store_code(tab, apart)
   var dice = random.new(width)
   for edge in Direction.all {
     for (label, title) in apart_items {
@@ -263,7 +263,7 @@ test "a press that stays within 8 pixels selects its pan or hole, and changes no
 test "a press that has gone further is a drag, even if it then comes most of the way back" {
   (by_finger, comes_back) = (each(true, false), each(true, false))
   tab = open_at_width(390, by_finger)
-  tab.store(:local, "attic", "\"{apart}\"")
+  store_code(tab, apart)
   ((x, y), _) = just_inside(tab, "Pan 1 on shelf 2, column 2", :right)
   last = if comes_back { x + 4.0 } else { x + 9.0 }
   press_along(tab, [(x, y), (x + 9.0, y), (last, y)], by_finger)

@@ -1,16 +1,13 @@
 import test_tabs { BrowserTab, css, open_tab, wait }
-import ./page_helpers { FakeSpeaker, code_shown, give_cue, pick_attic, play_beats, repeat_after }
+import ./page_helpers {
+  FakeSpeaker, advice, code_shown, counter, cue_statuses, give_cue, is_tipping, next_spill,
+  pick_attic, play_beats, repeat_after, tally,
+}
 import ./speaker { Speaker }
 
 with test_tabs, Speaker = FakeSpeaker {}
 
 fn shown(tab: BrowserTab) -> List<Text> { tab.texts(css(".plan :is(li, p)")) }
-fn cues(tab: BrowserTab) -> List<Text> { tab.texts(css(".lane .cue-status")) }
-fn tally(tab: BrowserTab) -> List<Text> { tab.texts(css(".tally dd")) }
-
-fn next_spill(tab: BrowserTab, number: Int) -> Text {
-  tab.texts(css("[data-lane='{number}'] .next")).join("")
-}
 
 fn plan_for(tab: BrowserTab, number: Int) -> List<Text> {
   tab.click("Select pan {number}")
@@ -29,10 +26,10 @@ test "a plan changes nothing until it's used, and then just what it listed, as o
 
   tab.click("Use this plan")
   expect code_shown(tab) == before.replace("copper.24", "copper.31").replace("h1.4.0", "h1.4.2")
-  expect cues(tab) == ["Cue 64: met"] and next_spill(tab, 1) == "beat 64"
+  expect cue_statuses(tab) == ["Cue 64: met"] and next_spill(tab, 1) == "beat 64"
   expect not tab.is_visible("Find a plan") and not tab.is_visible("Use this plan")
   tab.click("Undo")
-  expect code_shown(tab) == before and cues(tab) == ["Cue 64: missed"]
+  expect code_shown(tab) == before and cue_statuses(tab) == ["Cue 64: missed"]
   expect tab.is_visible("Find a plan")
 }
 
@@ -45,7 +42,7 @@ test "each cue that's met narrows the plans, until there are none" {
   expect plan_for(tab, 6)
     == ["Pan 6: size 44 to 10", "Pan 4: size 32 to 36", "Hole 8: starting beat 3 to 5"]
   give_cue(tab, 4, 52)
-  expect cues(tab) == ["Cue 34: met", "Cue 52: met", "Cue 128: missed"]
+  expect cue_statuses(tab) == ["Cue 34: met", "Cue 52: met", "Cue 128: missed"]
   expect plan_for(tab, 6) == ["Every plan for beat 128 would miss another cue."]
 }
 
@@ -54,10 +51,10 @@ test "another tab's cue withdraws a plan, and the next plan keeps that cue" {
   give_cue(tab, 2, 48)
   expect plan_for(tab, 2) == ["Pan 2: size 8 to 10"]
   give_cue(open_tab("/"), 7, 97)
-  expect shown(tab).is_empty() and cues(tab) == ["Cue 48: missed", "Cue 97: met"]
+  expect shown(tab).is_empty() and cue_statuses(tab) == ["Cue 48: missed", "Cue 97: met"]
   expect plan_for(tab, 2) == ["Pan 2: size 8 to 5"]
   tab.click("Use this plan")
-  expect cues(tab) == ["Cue 48: met", "Cue 97: met"]
+  expect cue_statuses(tab) == ["Cue 48: met", "Cue 97: met"]
 }
 
 fn open_with_cue_after_repeat(second_cue: Int) -> BrowserTab {
@@ -72,9 +69,9 @@ test "a plan keeps the repeat, and a cue after it that would be met with no repe
   tab = open_with_cue_after_repeat(48)
   expect plan_for(tab, 2) == ["Pan 2: size 8 to 5"]
   tab.click("Use this plan")
-  expect cues(tab) == ["Cue 48: met", "Cue 97: missed"] and tab.is_visible("Beat 0 of 64")
+  expect cue_statuses(tab) == ["Cue 48: met", "Cue 97: missed"] and counter(tab) == "Beat 0 of 64"
   repeat_after(tab, "")
-  expect cues(tab) == ["Cue 48: met", "Cue 97: met"]
+  expect cue_statuses(tab) == ["Cue 48: met", "Cue 97: met"]
 }
 
 test "a cue after the repeat can stand in the way of every plan" {
@@ -85,10 +82,10 @@ test "a cue after the repeat can stand in the way of every plan" {
 test "the advice warns of a cue after the repeat, unless it would be missed anyway" {
   tab = open_with_cue_after_repeat(48)
   offer = "At size 21, it would tip on beat 48."
-  expect tab.texts(css(".advice p")) == [offer, "That would miss the cue of pan 7."]
+  expect advice(tab) == [offer, "That would miss the cue of pan 7.", "Use size 21"]
   give_cue(tab, 7, 98)
   give_cue(tab, 2, 48)
-  expect tab.texts(css(".advice p")) == [offer]
+  expect advice(tab) == [offer, "Use size 21"]
   expect plan_for(tab, 2) == ["Pan 2: size 8 to 10"]
 }
 
@@ -97,7 +94,7 @@ test "the page says when there's no plan, and when no water reaches the pan" {
   give_cue(tab, 7, 5)
   expect plan_for(tab, 7) == ["Found no plan for beat 5."]
   tab.click("Hear it")
-  expect tab.is_visible("Beat 1")
+  expect counter(tab) == "Beat 1"
   tab.click("Put a pan on shelf 1, column 1")
   give_cue(tab, 9, 64)
   expect plan_for(tab, 9) == ["Found no plan for beat 64.", "No water reaches this pan."]
@@ -111,12 +108,12 @@ test "a plan is for a dry start, and using it keeps the beat and the water" {
   tab.type("Tip it on beat", "60")
   tab.click("Use size 10")
   tab.click("Keep as a cue")
-  expect next_spill(tab, 2) == "beat 60" and cues(tab) == ["Cue 60: missed"]
+  expect next_spill(tab, 2) == "beat 60" and cue_statuses(tab) == ["Cue 60: missed"]
   water = tally(tab)
   expect plan_for(tab, 2) == ["Pan 2: size 10 to 13"]
   tab.click("Use this plan")
-  expect cues(tab) == ["Cue 60: met"] and next_spill(tab, 2) == "beat 66"
-  expect tab.is_visible("Beat 40") and tally(tab) == water and water[0] == "48"
+  expect cue_statuses(tab) == ["Cue 60: met"] and next_spill(tab, 2) == "beat 66"
+  expect counter(tab) == "Beat 40" and tally(tab) == water and water[0] == "48"
   tab.click("Start over")
   expect (tab.attribute(css("[data-lane='2'] .spills"), "d") else "").starts_with("M30 5V5M60 5V5")
 }
@@ -130,12 +127,12 @@ test "a planned cue is heard with every drop counted, and Undo then takes back t
   play_beats(tab, 10)
   tab.click("Hear it")
   expect Speaker.play_beat.calls.size == 11 and Speaker.play_now.calls.is_empty()
-  expect tab.is_visible("Beat 120") and tally(tab) == ["145", "1", "90", "54"]
+  expect counter(tab) == "Beat 120" and tally(tab) == ["145", "1", "90", "54"]
 
   // Eight beats take 2.86 seconds.
   wait(3s)
-  expect tab.is_visible("Beat 128") and tally(tab) == ["155", "78", "23", "54"]
-  expect tab.count(css("[data-pan='8'] .tipping")) == 1
+  expect counter(tab) == "Beat 128" and tally(tab) == ["155", "78", "23", "54"]
+  expect is_tipping(tab, 8)
   tab.click("Undo")
   expect code_shown(tab) == before
 }
@@ -196,14 +193,14 @@ test "the keys find a plan and use it, and the focus stays with the cue" {
   tab.press("tab")
   expect tab.is_focused("Use this plan")
   tab.press("enter")
-  expect cues(tab) == ["Cue 48: met"] and tab.is_focused(css(".cue"))
+  expect cue_statuses(tab) == ["Cue 48: met"] and tab.is_focused(css(".cue"))
 }
 
 test "cues and a plan fit on a phone" {
   tab = open_tab("/")
   tab.resize(340, 700)
   give_cue(tab, 6, 128)
-  expect plan_for(tab, 6).size == 3 and cues(tab) == ["Cue 128: missed"]
+  expect plan_for(tab, 6).size == 3 and cue_statuses(tab) == ["Cue 128: missed"]
   for part in ["html", ".inspector", ".timeline"] {
     expect not tab.overflows_horizontally(css(part))
   }

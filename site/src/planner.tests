@@ -42,7 +42,8 @@ test "there's no plan for a beat that's too soon, or for a pan with no hole upst
   expect in_words(find_plan(with_cue(dry, 2, 64), 2)) == "no water"
 }
 
-// The model is written from the ticket's words. It plays the attic for every plan that's allowed.
+// The model follows README.md's rules for plans, and uses no flows. It plays the attic for every
+// plan that's allowed.
 fn tips_by_pan(layout: Layout, beats: Int) -> List<(PanNumber, Int)> {
   var attic = Attic(layout), tips = List<(PanNumber, Int)>()
   for _ in 0..beats {

@@ -1,6 +1,6 @@
 import test_tabs { css, open_tab, wait }
 import ./layout { Metal }
-import ./page_helpers { FakeSpeaker, give_cue, play_beats }
+import ./page_helpers { FakeSpeaker, counter, give_cue, is_tipping, play_beats }
 import ./score { Voice }
 
 with test_tabs, Speaker = FakeSpeaker {}
@@ -46,7 +46,7 @@ test "a clicked pan sounds its note, but not while the rain plays" {
 test "another tuning changes the notes that are heard" {
   tab = open_tab("/")
   tab.type("Tuning", "Minor scale")
-  for _ in 0..4 { tab.click("Play one beat") }
+  play_beats(tab, 4)
 
   // Pan 4 is on the second step of the scale, which goes from E to F.
   expect Speaker.play_beat.calls[3].args.sounds.any(sound => sound.voice == :ring(:brass, 77.0))
@@ -80,7 +80,7 @@ test "a pan that tips at a fifth full sinks four steps on the way" {
   expect heard
     == [(4, 76.0), (12, 74.0), (20, 74.0), (28, 71.0), (36, 71.0), (44, 69.0), (52, 66.0)]
   expect summary == ["Sinks from E5 to F♯4, then spills in pan 6. It has 0 drops in it."]
-  expect tab.count(css("[data-pan='4'] .tipping")) == 1
+  expect is_tipping(tab, 4)
   expect tab.texts(css("[data-pan='4'] .note")) == ["E5"]
 }
 
@@ -132,9 +132,9 @@ test "Hear it plays at once from eight beats before the cue, or from beat 1" {
     give_cue(tab, 7, cue)
     played = Speaker.play_beat.calls.size
     tab.click("Hear it")
-    expect tab.texts(css(".beat")) == ["Beat {first}"] and tab.is_visible("Pause")
+    expect counter(tab) == "Beat {first}" and tab.is_visible("Pause")
     wait(1.5s)
-    expect tab.texts(css(".beat")) == ["Beat {first + 1}"]
+    expect counter(tab) == "Beat {first + 1}"
     expect Speaker.play_beat.calls.size == played + 2
   }
 }
@@ -154,16 +154,16 @@ test "Hear it leaves the water and the notes just as listening from the start do
 
   // The last step of Undo is still the cue.
   skipped.click("Undo")
-  expect skipped.is_visible("No cue") and skipped.is_visible("Beat 48")
+  expect skipped.is_visible("No cue") and counter(skipped) == "Beat 48"
 }
 
 test "the counter goes up to the repeat, and then round, with no pan left ringing or tipping" {
   tab = open_tab("/?attic=60-major-h0.2.0-p1.0.0.tin.4.100.down-r8")
-  expect tab.texts(css(".beat")) == ["Beat 0 of 8"]
+  expect counter(tab) == "Beat 0 of 8"
   for _ in 0..2 {
     play_beats(tab, 1)
-    expect tab.texts(css(".beat")) == ["Beat 1 of 8"] and tab.count(css(".ring, .tipping")) == 0
+    expect counter(tab) == "Beat 1 of 8" and tab.count(css(".ring, .tipping")) == 0
     play_beats(tab, 7)
-    expect tab.texts(css(".beat")) == ["Beat 8 of 8"] and tab.count(css(".ring, .tipping")) == 2
+    expect counter(tab) == "Beat 8 of 8" and tab.count(css(".ring, .tipping")) == 2
   }
 }

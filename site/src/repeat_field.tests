@@ -1,5 +1,8 @@
 import test_tabs { BrowserTab, css, open_tab, role, wait }
-import ./page_helpers { FakeSpeaker, code_shown, pick_attic, play_beats, repeat_after }
+import ./page_helpers {
+  FakeSpeaker, code_shown, counter, is_tipping, pick_attic, play_beats, repeat_after, store_code,
+  tally,
+}
 import ./speaker { Speaker }
 
 with test_tabs, Speaker = FakeSpeaker {}
@@ -9,26 +12,19 @@ const box = "Repeat after beat"
 const reason =
   "That wasn't taken. Type a whole number from 8 to 512, or leave it blank for no repeat."
 
-fn counter(tab: BrowserTab) -> Text { tab.texts(css(".beat")).join("") }
-
-// The drops that are in, falling, in pans and on the floor.
-fn tally(tab: BrowserTab) -> Text { tab.texts(css(".tally dd")).join(" ") }
-
-fn is_tipping(tab: BrowserTab, number: Int) -> Bool {
-  tab.count(css("[data-pan='{number}'] .tipping")) == 1
-}
-
 test "the beat after the repeat is a dry beat 1, and the piece goes on as it began" {
   tab = open_tab("/")
   repeat_after(tab, "40")
   play_beats(tab, 40)
-  expect counter(tab) == "Beat 40 of 40" and tally(tab) == "48 1 47 0"
+  expect counter(tab) == "Beat 40 of 40" and tally(tab) == ["48", "1", "47", "0"]
   play_beats(tab, 1)
-  expect counter(tab) == "Beat 1 of 40" and tally(tab) == "1 1 0 0"
+  expect counter(tab) == "Beat 1 of 40" and tally(tab) == ["1", "1", "0", "0"]
   play_beats(tab, 16)
   expect not is_tipping(tab, 2)
   play_beats(tab, 1)
-  expect counter(tab) == "Beat 18 of 40" and is_tipping(tab, 2) and tally(tab) == "22 7 15 0"
+  expect counter(tab) == "Beat 18 of 40"
+    and is_tipping(tab, 2)
+    and tally(tab) == ["22", "7", "15", "0"]
 }
 
 test "each time round has the same notes as a piece with no repeat begins with, on time" {
@@ -58,9 +54,9 @@ test "a repeat that's already past keeps the beat and the water, and the next be
   tab = open_tab("/")
   play_beats(tab, 50)
   repeat_after(tab, "32")
-  expect counter(tab) == "Beat 50" and tally(tab) == "61 2 59 0"
+  expect counter(tab) == "Beat 50" and tally(tab) == ["61", "2", "59", "0"]
   play_beats(tab, 1)
-  expect counter(tab) == "Beat 1 of 32" and tally(tab) == "1 1 0 0"
+  expect counter(tab) == "Beat 1 of 32" and tally(tab) == ["1", "1", "0", "0"]
 }
 
 test "only a blank, or a whole number from 8 to 512, is taken" {
@@ -112,9 +108,9 @@ test "setting the repeat is a step of Undo, and going round isn't" {
   repeat_after(tab, "40")
   play_beats(tab, 41)
   tab.click("Undo")
-  expect counter(tab) == "Beat 1" and tally(tab) == "1 1 0 0" and tab.is_disabled("Undo")
+  expect counter(tab) == "Beat 1" and tally(tab) == ["1", "1", "0", "0"] and tab.is_disabled("Undo")
   play_beats(tab, 40)
-  expect counter(tab) == "Beat 41" and tally(tab) == "50 3 47 0"
+  expect counter(tab) == "Beat 41" and tally(tab) == ["50", "3", "47", "0"]
 }
 
 test "each change of the repeat is a step of its own" {
@@ -163,11 +159,7 @@ test "a link or a save from before there were repeats has none" {
   code = "120-major-h1.4.0-p1.0.1.copper.24.50.right.46"
   tab = open_tab("/")
   repeat_after(tab, "40")
-  if each(true, false) {
-    tab.visit("/?attic={code}")
-  } else {
-    tab.store(:local, "attic", "\"{code}\"")
-  }
+  if each(true, false) { tab.visit("/?attic={code}") } else { store_code(tab, code) }
 
   expect counter(tab) == "Beat 0" and tab.value(box) == ""
   expect tab.is_visible("Cue 46: met") and code_shown(tab) == code

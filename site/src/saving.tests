@@ -1,6 +1,6 @@
 import random
 import test_tabs { BrowserTab, css, open_tab }
-import ./page_helpers { FakeSpeaker, code_shown, delete_attic, pick_attic }
+import ./page_helpers { FakeSpeaker, code_shown, delete_attic, pick_attic, store_code }
 import ./speaker { Speaker }
 
 with test_tabs, Speaker = FakeSpeaker {}
@@ -56,7 +56,7 @@ test "a change to a link's attic outlasts a reload" {
 test "a damaged link or save gives the usual attic" {
   tab = open_tab("/?attic=90-minor-h5.4")
   expect tab.is_visible("That link is damaged, so this is your own attic.")
-  tab.store(:local, "attic", `"nonsense"`)
+  store_code(tab, "nonsense")
   tab.reload()
   expect tab.count(css(".pan")) == 8
 }
@@ -181,7 +181,7 @@ test "the listener's attic outlasts opening another when storage is full" {
 
 test "a save that this version can't read is kept for one that can" {
   tab = open_tab("/")
-  tab.store(:local, "attic", `"90-dorian-h1.4.0"`)
+  store_code(tab, "90-dorian-h1.4.0")
   tab.type("Tempo", "91")
   saves = tab.stored_keys(:local).filter_map(key => tab.stored(:local, key))
   expect saves.any(it => it.contains("90-dorian-h1.4.0"))

@@ -1,6 +1,9 @@
 import random
 import test_tabs { BrowserTab, css, open_tab }
-import ./page_helpers { FakeSpeaker, give_cue, play_beats, repeat_after }
+import ./page_helpers {
+  FakeSpeaker, counter, give_cue, pick_attic, play_beats, repeat_after, store_code, stored_code,
+  tally,
+}
 import ./speaker { Speaker }
 
 with test_tabs, Speaker = FakeSpeaker {}
@@ -8,9 +11,8 @@ with test_tabs, Speaker = FakeSpeaker {}
 test "a bare attic starts dry and says what to do, and Undo brings the old one back" {
   tab = open_tab("/")
   tab.click("Play one beat")
-  tab.click("Attics")
-  tab.click("A bare attic")
-  expect tab.count(css(".pan")) == 0 and tab.texts(css(".tally dd")) == ["0", "0", "0", "0"]
+  pick_attic(tab, "A bare attic")
+  expect tab.count(css(".pan")) == 0 and tally(tab) == ["0", "0", "0", "0"]
   expect tab.has_text(css(".timeline"), "Nothing will spill yet.")
   tab.click("Undo")
   expect tab.count(css(".pan")) == 8 and tab.is_disabled("Undo")
@@ -79,7 +81,7 @@ test "wherever a slider goes in one step of Undo, it ends as if it had gone stra
   var dice = random.new(each(0..4)), now = Settings { gaps: [16, 12], starts: [14, 9] }
   var undone_to = List<Settings>(), run: Int? = none
   tab = open_tab("/")
-  tab.store(:local, "attic", "\"{code_of(now)}\"")
+  store_code(tab, code_of(now))
   for _ in 0..30 {
     which = dice.below(sliders.size)
     (slider, hole) = sliders[which]
@@ -97,14 +99,14 @@ test "wherever a slider goes in one step of Undo, it ends as if it had gone stra
       }
 
       now = next
-      expect tab.stored(:local, "attic") == "\"{code_of(now)}\""
+      expect stored_code(tab) == code_of(now)
     }
 
     if dice.below(3) == 0 and undone_to.pop() is some(earlier) {
       tab.click("Undo")
       now = earlier
       run = none
-      expect tab.stored(:local, "attic") == "\"{code_of(now)}\""
+      expect stored_code(tab) == code_of(now)
     }
   }
 }
@@ -119,7 +121,7 @@ test "undoing a new hole leaves nothing selected" {
 
 test "a new pan has nothing of the old one that had its number" {
   tab = open_tab("/")
-  for _ in 0..2 { tab.click("Play one beat") }
+  play_beats(tab, 2)
   expect tab.count(css("[data-pan='1'] .ring")) == 1
   tab.press_in("Pan 1 on shelf 1, column 2", "delete")
   tab.click("Put a pan on shelf 1, column 1")
@@ -132,7 +134,7 @@ test "a new pan has nothing of the old one that had its number" {
 fn open_wet_attic() -> BrowserTab {
   tab = open_tab("/")
   code = "60-major-h0.1.0-h4.2.0-p1.0.0.tin.4.100.right-p2.2.1.iron.20.100.down"
-  tab.store(:local, "attic", "\"{code}\"")
+  store_code(tab, code)
   play_beats(tab, 10)
   tab
 }
@@ -140,8 +142,8 @@ fn open_wet_attic() -> BrowserTab {
 const lower_pan = "Pan 2 on shelf 3, column 2"
 
 fn expect_water_untouched(tab: BrowserTab) {
-  expect tab.is_visible("Beat 10")
-  expect tab.texts(css(".tally dd")) == ["15", "7", "5", "3"]
+  expect counter(tab) == "Beat 10"
+  expect tally(tab) == ["15", "7", "5", "3"]
   for (place, drops) in [("100 196", 1), ("200 356", 4), ("500 276", 1), ("500 436", 1)] {
     expect tab.count(css(".fall[transform='translate({place})'] .drop")) == drops
   }
@@ -197,15 +199,15 @@ fn make(tab: BrowserTab, change: Edit) {
 test "no edit disturbs the water, and nor does undoing or redoing it" {
   change = Edit.all[each(0..Edit.all.size)]
   tab = open_wet_attic()
-  before = tab.stored(:local, "attic")
+  before = stored_code(tab)
   make(tab, change)
-  after = tab.stored(:local, "attic")
+  after = stored_code(tab)
   expect after != before
   expect_water_untouched(tab)
 
   for (button, saved) in [("Undo", before), ("Redo", after)] {
     tab.click(button)
-    expect tab.stored(:local, "attic") == saved
+    expect stored_code(tab) == saved
     expect_water_untouched(tab)
   }
 }
@@ -229,7 +231,7 @@ test "the water outlasts the shortcuts, the help, a copied link and another tab'
 
   // Playing and pausing at once is one beat, on which the spill lands and both holes drip.
   for _ in 0..2 { tab.press("p") }
-  expect tab.texts(css(".tally dd")) == ["17", "4", "10", "3"]
+  expect tally(tab) == ["17", "4", "10", "3"]
 }
 
 test "a pan that Undo brings back is empty, since its water has fallen" {
@@ -237,7 +239,7 @@ test "a pan that Undo brings back is empty, since its water has fallen" {
   tab.press_in(lower_pan, "delete")
   tab.click("Undo")
   expect tab.is_visible(lower_pan)
-  expect tab.texts(css(".tally dd")) == ["15", "11", "1", "3"]
+  expect tally(tab) == ["15", "11", "1", "3"]
 }
 
 test "selecting isn't a change to undo, but a slider's move after an Undo is" {
@@ -256,17 +258,15 @@ test "another attic opens with nothing selected, ringing or tipping" {
   tab.click("Select pan 1")
   leftovers = [css(".route"), css(".ring"), css(".tipping")]
   expect leftovers.map(it => tab.count(it)) == [1, 2, 1]
-  tab.click("Attics")
-  tab.click("The staircase")
+  pick_attic(tab, "The staircase")
   expect leftovers.map(it => tab.count(it)) == [0, 0, 0]
 }
 
 test "Undo after opening another attic keeps that attic's beat and water" {
   tab = open_tab("/")
-  tab.click("Attics")
-  tab.click("The staircase")
+  pick_attic(tab, "The staircase")
   play_beats(tab, 4)
   tab.click("Undo")
-  expect tab.count(css(".pan")) == 8 and tab.is_visible("Beat 4")
-  expect tab.texts(css(".tally dd")) == ["3", "0", "3", "0"]
+  expect tab.count(css(".pan")) == 8 and counter(tab) == "Beat 4"
+  expect tally(tab) == ["3", "0", "3", "0"]
 }

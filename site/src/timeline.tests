@@ -1,5 +1,7 @@
 import test_tabs { BrowserTab, css, open_tab, wait }
-import ./page_helpers { FakeSpeaker, give_cue, play_beats, repeat_after }
+import ./page_helpers {
+  FakeSpeaker, advice, cue_statuses, give_cue, is_tipping, next_spill, play_beats, repeat_after,
+}
 import ./speaker { Speaker }
 
 with test_tabs, Speaker = FakeSpeaker {}
@@ -22,10 +24,10 @@ test "the timeline turns over as the beats pass, and a pan tips when it said" {
   tab.type("Tempo", "60")
   tab.click("Let it rain")
   wait(32.5s)
-  expect tab.count(css("[data-pan='3'] .tipping")) == 0
+  expect not is_tipping(tab, 3)
   wait(1s)
-  expect tab.count(css("[data-pan='3'] .tipping")) == 1
-  expect tab.texts(css("[data-lane='3'] .next")) == ["beat 66"]
+  expect is_tipping(tab, 3)
+  expect next_spill(tab, 3) == "beat 66"
   expect tab.attribute(css("[data-lane='3'] svg"), "viewBox") == "32 0 128 20"
   expect tab.attribute(css("[data-lane='3'] .playhead"), "d") == "M34 0V20"
   expect tab.texts(css(".marks span")) == ["32", "48", "64", "80", "96", "112", "128", "144"]
@@ -34,8 +36,8 @@ test "the timeline turns over as the beats pass, and a pan tips when it said" {
 test "patching a hole takes its spills off the timeline" {
   tab = open_tab("/")
   tab.press_in("Hole over column 4", "delete")
-  expect tab.texts(css("[data-lane='2'] .next")) == ["not soon"]
-  expect tab.texts(css("[data-lane='5'] .next")) == ["beat 96"]
+  expect next_spill(tab, 2) == "not soon"
+  expect next_spill(tab, 5) == "beat 96"
 }
 
 test "late in a piece, the timeline still shows the spills, and a click on it gets a size" {
@@ -63,7 +65,7 @@ test "a lane names its next spill even if that's out of view, and takes a click 
 
   // Only beat 99 can be reached, which is too far from the middle for the click to mean that.
   tab.click(css("[data-lane='2'] svg"))
-  expect tab.texts(css(".advice p")) == ["Found no size that tips on beat 64."]
+  expect advice(tab) == ["Found no size that tips on beat 64.", "Try beat 99"]
 }
 
 test "while a lane says not soon, the timeline says how far it looked" {
@@ -89,7 +91,7 @@ test "a lane says whether its cue is met, and marks the beat while that's in vie
   give_cue(tab, 5, 96)
   give_cue(tab, 8, 400)
   tab.click("Close the settings")
-  expect tab.texts(css(".lane .cue-status")) == ["Cue 96: met", "Cue 400: missed"]
+  expect cue_statuses(tab) == ["Cue 96: met", "Cue 400: missed"]
   expect tab.attribute(css("[data-lane='5'] .cue-mark.met"), "d") == "M96 0V20"
   late_mark = css("[data-lane='8'] .cue-mark:not(.met)")
   expect tab.attribute(late_mark, "d") == ""
