@@ -1,25 +1,11 @@
 // Records the built page in Chromium, for the scripts that listen to it.
 import assert from "node:assert/strict";
-import { readFile } from "node:fs/promises";
-import { after } from "node:test";
-import { serve, startChromium } from "./chromium.mjs";
-import { Recording, sampleRate } from "./recording.mjs";
-
-const listener = await readFile(new URL("listener.js", import.meta.url), "utf8");
-const site = await serve(process.env.SITE);
-const chromium = await startChromium();
-after(async () => {
-  await chromium.close();
-  site.close();
-});
+import { openWithListener } from "./built_page.mjs";
+import { Recording } from "./recording.mjs";
 
 // Opens the piece that has this code, or else the first one, and takes steps from listener.js.
 export async function record({ piece, seconds }, ...steps) {
-  const tab = await chromium.openTab(
-    piece ? `${site.address}/?attic=${piece}` : site.address,
-    `window.recording = ${JSON.stringify({ seconds, sampleRate })};\n${listener}`,
-  );
-
+  const tab = await openWithListener(piece, seconds);
   const recorded = tab.run(`record(${JSON.stringify(steps)})`);
   const { ears, tonesAtEnd, cutLengths } = await recorded.finally(tab.close);
 

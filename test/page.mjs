@@ -1,25 +1,11 @@
 #!/usr/bin/env node
 // Uses the built page in Chromium, for what Stet's page tests can't see or fake.
 import assert from "node:assert/strict";
-import { readFile } from "node:fs/promises";
-import { after, test } from "node:test";
-import { serve, startChromium } from "./chromium.mjs";
-import { sampleRate } from "./recording.mjs";
-
-const listener = await readFile(new URL("listener.js", import.meta.url), "utf8");
-const site = await serve(process.env.SITE);
-const chromium = await startChromium();
-after(async () => {
-  await chromium.close();
-  site.close();
-});
+import { test } from "node:test";
+import { openWithListener } from "./built_page.mjs";
 
 async function open(piece) {
-  const tab = await chromium.openTab(
-    `${site.address}/?attic=${piece}`,
-    `window.recording = ${JSON.stringify({ seconds: 1, sampleRate })};\n${listener}`,
-  );
-
+  const tab = await openWithListener(piece, 1);
   return { ...tab, click: (label) => tab.run(`takeSteps([["click", "${label}"]])`) };
 }
 

@@ -1,15 +1,9 @@
 #!/usr/bin/env node
 // Searches for plans in the built page, with real workers and a real clock. It prints the times.
 import assert from "node:assert/strict";
-import { after, test } from "node:test";
-import { serve, startChromium } from "./chromium.mjs";
-
-const site = await serve(process.env.SITE);
-const chromium = await startChromium();
-after(async () => {
-  await chromium.close();
-  site.close();
-});
+import { test } from "node:test";
+import { openPiece } from "./built_page.mjs";
+import { serve } from "./chromium.mjs";
 
 // This runs in the tab.
 function addHelpers() {
@@ -30,8 +24,8 @@ function addHelpers() {
   };
 }
 
-async function open(piece, from = site) {
-  const tab = await chromium.openTab(`${from.address}/?attic=${piece}`, `(${addHelpers})()`);
+async function open(piece, from) {
+  const tab = await openPiece(piece, `(${addHelpers})()`, from);
   return { ...tab, click: (label) => tab.run(`click("${label}")`) };
 }
 
