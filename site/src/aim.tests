@@ -259,6 +259,46 @@ test "a beat that has passed gets a size for next time round, while there's a re
   expect advice_for(tab, 21) == ["Beat 21 has been played. Choose a later one, or start over."]
 }
 
+test "a beat that has a size for just one time round says which, and what else it found" {
+  tab = open_halfway_round()
+  expect advice_for(tab, 24) == [
+    "Found no size that tips on beat 24.",
+    "Try beat 27",
+    "From next time round, size 10 would tip on beat 24.",
+    "Use size 10",
+  ]
+
+  tab.click("Select pan 1")
+  expect advice_for(tab, 21) == [
+    "At size 10, it would tip on beat 21.",
+    just_this_time,
+    "Use size 10",
+    "Found no size that tips on beat 21 from next time round.",
+  ]
+}
+
+test "past the repeat, the advice is only for next time round" {
+  tab = open_tab("/")
+  play_beats(tab, 50)
+  repeat_after(tab, "32")
+  tab.click(second_pan)
+  expect advice_for(tab, 18) == ["From next time round, size 8 would tip on beat 18."]
+  expect advice_for(tab, 33) == ["Beat 33 never comes, since the piece repeats after beat 32."]
+}
+
+test "the advice warns of cues that are missed only because they're after the repeat" {
+  tab = open_tab("/")
+  repeat_after(tab, "40")
+  for (number, beat) in [(2, 54), (5, 48)] { give_cue(tab, number, beat) }
+  expect cue_statuses(tab) == ["Cue 54: missed", "Cue 48: missed"]
+  tab.click(second_pan)
+  expect advice_for(tab, 30) == [
+    "At size 13, it would tip on beat 30.",
+    "That would miss the cues of pans 2 and 5.",
+    "Use size 13",
+  ]
+}
+
 // The model follows README.md's rules for the size advice, and shares no code with the page's
 // search. It resizes a pan now, and plays on through going round. `this_time` and `next_time` have
 // the beats on which the pan then tips.

@@ -101,3 +101,20 @@ test "the keys bring a hole's start back, until another change comes between" {
   press_on_gap(tab, "right", 6)
   expect rhythm(tab) == ["8 beats", "beat 2"]
 }
+
+test "a hole's start comes back after Start over and a new volume, but not after Undo and Redo" {
+  tab = open_tab("/")
+  tab.click("Hole over column 8")
+  tab.type("Drips every", "2")
+  tab.click("Start over")
+  tab.type("Volume", "50")
+  tab.type("Drips every", "4")
+  expect rhythm(tab) == ["4 beats", "beat 3"]
+
+  tab.type("Drips every", "2")
+  for button in ["Undo", "Redo"] { tab.click(button) }
+  tab.type("Drips every", "8")
+  expect rhythm(tab) == ["8 beats", "beat 2"]
+  for _ in 0..2 { tab.click("Undo") }
+  expect rhythm(tab) == ["8 beats", "beat 3"] and tab.is_disabled("Undo")
+}

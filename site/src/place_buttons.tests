@@ -269,3 +269,26 @@ test "a press that has gone further is a drag, even if it then comes most of the
   press_along(tab, [(x, y), (x + 9.0, y), (last, y)], by_finger)
   expect tab.is_visible("Pan 1 on shelf 2, column 3") and tab.count(css(".pan")) == 2
 }
+
+fn middle_of(tab: BrowserTab, label: Str) -> (F64, F64) {
+  box = tab.bounding_box(label)
+  (box.x + box.width / 2.0, box.y + box.height / 2.0)
+}
+
+test "a drag that moves nothing selects its pan only if it never left the pan's place" {
+  tab = open_at_width(1280, false)
+  home = middle_of(tab, "Pan 2 on shelf 1, column 4")
+  below = middle_of(tab, "Put a pan on shelf 2, column 4")
+  ways: List<List<(F64, F64)>> = [[home, below, home], [home, middle_of(tab, first_pan)]]
+  for points in ways {
+    press_along(tab, points, false)
+    expect tab.is_visible("It's a wet evening") and tab.is_disabled("Undo")
+  }
+
+  press_along(tab, [home, (home.0 + 20.0, home.1)], false)
+  expect_just_selected(tab, "Pan 2")
+
+  // The click after that press was ignored, but one from the keys isn't.
+  for key in ["down", "enter"] { tab.press(key) }
+  expect tab.is_visible("Pan 9 on shelf 2, column 4")
+}

@@ -74,6 +74,19 @@ test "a plan keeps the repeat, and a cue after it that would be met with no repe
   expect cue_statuses(tab) == ["Cue 48: met", "Cue 97: met"]
 }
 
+test "a plan can meet a cue on the very beat of the repeat" {
+  tab = open_tab("/")
+  repeat_after(tab, "64")
+  give_cue(tab, 1, 64)
+  expect plan_for(tab, 1) == ["Pan 1: size 24 to 31", "Hole 2: starting beat 1 to 3"]
+  tab.click("Use this plan")
+  expect cue_statuses(tab) == ["Cue 64: met"]
+  play_beats(tab, 64)
+  expect counter(tab) == "Beat 64 of 64" and is_tipping(tab, 1)
+  play_beats(tab, 1)
+  expect counter(tab) == "Beat 1 of 64" and tally(tab) == ["0", "0", "0", "0"]
+}
+
 test "a cue after the repeat can stand in the way of every plan" {
   tab = open_with_cue_after_repeat(32)
   expect plan_for(tab, 2) == ["Every plan for beat 32 would miss another cue."]
