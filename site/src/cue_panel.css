@@ -4,3 +4,4 @@ header p { flex: 1; }
 p { margin: 0; }
 small { color: var(--muted-foreground); }
 .cue-status { font-weight: 600; white-space: nowrap; }
+.keep { justify-self: end; min-width: 7rem; }

@@ -1,10 +1,29 @@
 // A pan's cue, in its settings.
 import icons { Icon }
-import ./aim { NeverComes }
-import ./layout { Cue, Pan, PanNumber }
+import ./layout { Cue, Pan, PanNumber, latest_cue }
+import ./never_comes { NeverComes }
 import ./plan_offer { PlanOffer }
 import ./playback
 import ./studio
+
+pub view KeepAsCue(number: PanNumber, pan: Pan, wanted: Int?) {
+  var is_refused = false
+
+  fn keep() {
+    if wanted is some(beat) and Cue.of(beat) is some(cue) {
+      studio.set_pan(number, Pan { ..pan, cue })
+    } else {
+      @is_refused = true
+    }
+  }
+
+  <button class="keep small" on.click={keep()}>"Keep as a cue"</button>
+  if @is_refused {
+    <p class="danger" role="alert">
+      "That wasn't kept. A cue is a whole number, from 1 to {latest_cue}."
+    </p>
+  }
+}
 
 pub view CuePanel(number: PanNumber, pan: Pan) {
   <div class="cue" role="group" aria-label="Cue" tabindex="-1">

@@ -29,7 +29,7 @@ spec fn tips_on(attic: Attic, number: PanNumber, beat: Int) -> Bool {
 }
 
 // `earlier_tips` has the coming beats, before the chosen one, on which this size tips too.
-pub data Advice { size: PanSize, earlier_tips: List<Int> }
+pub data Suggestion { size: PanSize, earlier_tips: List<Int> }
 
 spec fn tips_before(attic: Attic, number: PanNumber, beat: Int) -> [Int] {
   range_list(attic.beat + 1, beat).filter(earlier => tips_on(attic, number, earlier))
@@ -37,10 +37,10 @@ spec fn tips_before(attic: Attic, number: PanNumber, beat: Int) -> [Int] {
 
 // The pan's own size is best if it works. Otherwise the best is the one that tips the fewest times
 // on the way, and then the one that changes the pan's note least.
-pub fn suggest_size(attic: Attic, number: PanNumber, beat: Int) -> Advice? {
-  claim if result is some(advice) { tips_on(resized(attic, number, advice.size), number, beat) }
-  claim if result is some(advice) {
-    advice.earlier_tips == tips_before(resized(attic, number, advice.size), number, beat)
+pub fn suggest_size(attic: Attic, number: PanNumber, beat: Int) -> Suggestion? {
+  claim if result is some(found) { tips_on(resized(attic, number, found.size), number, beat) }
+  claim if result is some(found) {
+    found.earlier_tips == tips_before(resized(attic, number, found.size), number, beat)
   }
 
   // Nothing is promised for a beat that never comes.
@@ -56,17 +56,17 @@ pub fn suggest_size(attic: Attic, number: PanNumber, beat: Int) -> Advice? {
   })
 
   var tips = coming_tips(resized(attic, number, best.size), number, ahead)
-  if tips.pop() == beat { Advice { size: best.size, earlier_tips: tips } } else { none }
+  if tips.pop() == beat { Suggestion { size: best.size, earlier_tips: tips } } else { none }
 }
 
-// The advice as it would be after Start over, which is how each later time round begins. The dry
-// attic never leaves this function, so it can't take the place of the listener's.
-pub fn suggest_size_from_start(layout: Layout, number: PanNumber, beat: Int) -> Advice? {
-  claim if result is some(advice) {
-    dry = Attic(layout.with_size(number, advice.size))
+// The suggestion as it would be after Start over, which is how each later time round begins. The
+// dry attic never leaves this function, so it can't take the place of the listener's.
+pub fn suggest_size_from_start(layout: Layout, number: PanNumber, beat: Int) -> Suggestion? {
+  claim if result is some(found) {
+    dry = Attic(layout.with_size(number, found.size))
     layout.reaches(beat)
       and tips_on(dry, number, beat)
-      and advice.earlier_tips == tips_before(dry, number, beat)
+      and found.earlier_tips == tips_before(dry, number, beat)
   }
 
   suggest_size(Attic(layout), number, beat)

@@ -17,7 +17,7 @@ test "the advice has just that pan's earlier spills that are still to come" {
   expect suggest_size(Attic(cascade()), 2, 34)?.earlier_tips == [18]
 
   // At its own size, it would have tipped on beat 18.
-  expect suggest_size(Attic(cascade()), 2, 26) == Advice { size: 9, earlier_tips: [] }
+  expect suggest_size(Attic(cascade()), 2, 26) == Suggestion { size: 9, earlier_tips: [] }
 }
 
 test "a lower pan can only be aimed at the beats when spills reach it" {

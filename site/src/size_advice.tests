@@ -2,7 +2,7 @@ import random
 import test_tabs { BrowserTab, css, open_tab, wait }
 import ./attic { Attic }
 import ./helpers { attic_after, layout_of, pan_on, with_repeat }
-import ./layout { Hole }
+import ./layout { Hole, PanNumber, PanSize }
 import ./page_helpers {
   FakeSpeaker, advice, code_shown, counter, cue_statuses, give_cue, is_tipping, next_spill,
   play_beats, repeat_after, store_code, stored_code, tally,
