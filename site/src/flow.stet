@@ -1,15 +1,15 @@
 // Works out a dry start's spills one pan at a time, which is far quicker than playing the attic.
 //
 // Water takes one beat for each shelf, whether it falls past or is spilled. So here it's timed by
-// its round, which is the beat on which the drip that set it moving left the roof. A spill then
-// lands in the next pan in the same round.
+// its departure, which is the beat on which the drip that set it moving left the roof. A spill then
+// has the same departure as the water that caused it. Flows know nothing of the repeat.
 import ./layout { Column, Layout, Pan, PanNumber }
 
-// The drops that pass some point, by round. There are none in round 0.
+// The drops that pass some point, by departure. Nothing departs on beat 0.
 pub type Flow = List<Int>
 
-// The round whose water reaches this pan on this beat.
-pub fn round_of(pan: Pan, beat: Int) -> Size { max(beat - 1 - pan.spot.shelf, 0) }
+// The departure of the water that reaches this pan on this beat.
+pub fn departure_for(pan: Pan, beat: Int) -> Size { max(beat - 1 - pan.spot.shelf, 0) }
 
 fn pan_below(layout: Layout, number: PanNumber) -> PanNumber? {
   pan = layout.pans[number]
@@ -33,14 +33,14 @@ pub fn holes_upstream(layout: Layout, number: PanNumber) -> List<Column> {
   })
 }
 
-// What lands in each pan, up to the last round.
-pub fn inflows_of(layout: Layout, last_round: Size) -> Map<PanNumber, Flow> {
+// What lands in each pan, up to the last departure.
+pub fn inflows_of(layout: Layout, last_departure: Size) -> Map<PanNumber, Flow> {
   var inflows = Map<PanNumber, Flow>()
-  for number, _ in layout.pans { inflows[number] = List.filled(last_round + 1, 0) }
+  for number, _ in layout.pans { inflows[number] = List.filled(last_departure + 1, 0) }
   for column, hole in layout.holes {
     first = layout.first_pan_in(column, 0) else continue
-    for round in 1..=last_round {
-      if hole.drips_on(round) { inflows[first][round] += 1 }
+    for departure in 1..=last_departure {
+      if hole.drips_on(departure) { inflows[first][departure] += 1 }
     }
   }
 
@@ -52,28 +52,33 @@ pub fn inflows_of(layout: Layout, last_round: Size) -> Map<PanNumber, Flow> {
   inflows
 }
 
-pub fn joined(a: Flow, b: Flow) -> Flow { List.filled_by(a.size, round => a[round] + b[round]) }
-pub fn without(a: Flow, b: Flow) -> Flow { List.filled_by(a.size, round => a[round] - b[round]) }
+pub fn joined(a: Flow, b: Flow) -> Flow {
+  List.filled_by(a.size, departure => a[departure] + b[departure])
+}
+
+pub fn without(a: Flow, b: Flow) -> Flow {
+  List.filled_by(a.size, departure => a[departure] - b[departure])
+}
 
 // What leaves a pan that tips at this many drops.
 pub fn spilled(inflow: Flow, limit: Int) -> Flow {
   var outflow = List.filled(inflow.size, 0), water = 0
-  for round, drops in inflow {
+  for departure, drops in inflow {
     water += drops
-    if water >= limit { outflow[round] = replace(edit water, 0) }
+    if water >= limit { outflow[departure] = replace(edit water, 0) }
   }
 
   outflow
 }
 
-// This is `spilled(inflow, limit)[round] > 0`, without the list.
-pub fn tips_in(round: Size, inflow: Flow, limit: Int) -> Bool {
-  if inflow[round] == 0 { return false }
+// This is `spilled(inflow, limit)[departure] > 0`, without the list.
+pub fn is_tipped_by(departure: Size, inflow: Flow, limit: Int) -> Bool {
+  if inflow[departure] == 0 { return false }
   var water = 0
-  for earlier in 0..round {
+  for earlier in 0..departure {
     water += inflow[earlier]
     if water >= limit { water = 0 }
   }
 
-  water + inflow[round] >= limit
+  water + inflow[departure] >= limit
 }

@@ -19,9 +19,9 @@ fn expect_same_spills(layout: Layout, beats: Size) {
     spills = attic.advance().spills
     for number, pan in layout.pans {
       drops = spills.sum(spill => if spill.pan == number { spill.drops } else { 0 })
-      round = round_of(pan, beat)
-      expect spilled(inflows[number], pan.limit())[round] == drops
-      expect tips_in(round, inflows[number], pan.limit()) == (drops > 0)
+      departure = departure_for(pan, beat)
+      expect spilled(inflows[number], pan.limit())[departure] == drops
+      expect is_tipped_by(departure, inflows[number], pan.limit()) == (drops > 0)
     }
   }
 }

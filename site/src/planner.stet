@@ -1,8 +1,8 @@
 // Finds the best plan for a cue. It tries every one on flows, and then plays the best in the attic.
 import ./cues { pans_on_cue }
 import ./flow {
-  Flow, course_from, holes_upstream, inflows_of, joined, pans_upstream, round_of, spilled, tips_in,
-  without,
+  Flow, course_from, holes_upstream, inflows_of, joined, pans_upstream, departure_for, spilled,
+  is_tipped_by, without,
 }
 import ./layout { Layout, Pan, PanNumber, PanSize, largest_size, smallest_size }
 import ./plan { Change, Plan, with_changes }
@@ -57,15 +57,15 @@ fn choices_for(pan: Pan) -> List<Choice> {
 
 // A pan on the course from the highest one that's being resized down to the floor. `side_flow` is
 // what reaches it from elsewhere, which no size on the course can change.
-data Stage { number: PanNumber, choices: List<Choice>, side_flow: Flow, cue_round: Size? }
+data Stage { number: PanNumber, choices: List<Choice>, side_flow: Flow, cue_departure: Size? }
 
-// `cue_rounds` has the pan that's being planned for, and each whose cue would be met with no
+// `cue_departures` has the pan that's being planned for, and each whose cue would be met with no
 // repeat. `can_meet_cue` says whether any changes so far have met the cue, whatever they did to the
 // others.
 type Search {
   layout: Layout,
   target: PanNumber,
-  cue_rounds: Map<PanNumber, Size>,
+  cue_departures: Map<PanNumber, Size>,
   choices: Map<PanNumber, List<Choice>>,
   best: List<Change>? = none,
   can_meet_cue: Bool = false,
@@ -73,15 +73,15 @@ type Search {
 
 fn Search.new(layout: Layout, target: PanNumber) -> Search {
   met = pans_on_cue(layout.without_repeat())
-  var cue_rounds = Map<PanNumber, Size>()
+  var cue_departures = Map<PanNumber, Size>()
   for number, pan in layout.pans {
     cue = pan.cue else continue
-    if number == target or met.has(number) { cue_rounds[number] = round_of(pan, cue) }
+    if number == target or met.has(number) { cue_departures[number] = departure_for(pan, cue) }
   }
 
   resizable = [target] + pans_upstream(layout, target)
   choices = Map.of(resizable, number => (number, choices_for(layout.pans[number])))
-  Search { layout, target, cue_rounds, choices }
+  Search { layout, target, cue_departures, choices }
 }
 
 fn Search.could_be_best(self, changes: [Change]) -> Bool {
@@ -93,13 +93,13 @@ fn Search.could_be_best(self, changes: [Change]) -> Bool {
 fn Search.try_with(edit self, hole_changes: [Change]) {
   if not @could_be_best(hole_changes) { return }
   layout = with_changes(@layout, hole_changes) else panic("a hole's change doesn't fit it")
-  last_round = @cue_rounds.values().max() else panic("the target has no cue")
-  inflows = inflows_of(layout, last_round)
-  missed = @cue_rounds.keys().filter(number => {
-    not tips_in(@cue_rounds[number], inflows[number], layout.pans[number].limit())
+  last_departure = @cue_departures.values().max() else panic("the target has no cue")
+  inflows = inflows_of(layout, last_departure)
+  missed = @cue_departures.keys().filter(number => {
+    not is_tipped_by(@cue_departures[number], inflows[number], layout.pans[number].limit())
   })
 
-  dry = List.filled(last_round + 1, 0)
+  dry = List.filled(last_departure + 1, 0)
   for top in @choices.keys() {
     course = course_from(layout, top)
     var stages = List<Stage>(), poured = dry
@@ -113,7 +113,7 @@ fn Search.try_with(edit self, hole_changes: [Change]) {
           [Choice { size: pan.size, limit: pan.limit() }]
         },
         side_flow: without(inflows[number], poured),
-        cue_round: @cue_rounds.get(number),
+        cue_departure: @cue_departures.get(number),
       })
 
       poured = spilled(inflows[number], pan.limit())
@@ -137,8 +137,8 @@ fn Search.follow(edit self, stages: [Stage], poured: Flow, changes: [Change], ke
   inflow = joined(stage.side_flow, poured)
   from = stage.choices[0].size
   for choice in stage.choices {
-    is_on_cue = if stage.cue_round is some(round) {
-      tips_in(round, inflow, choice.limit)
+    is_on_cue = if stage.cue_departure is some(departure) {
+      is_tipped_by(departure, inflow, choice.limit)
     } else {
       true
     }

@@ -28,7 +28,7 @@ test "a plan makes one, two or three changes, and lists this pan's first" {
     == "Pan 6: size 44 to 33, Pan 3: size 20 to 11, Hole 6: starting beat 2 to 1"
 }
 
-test "a plan goes round the met cues, upstream and downstream, and not the missed ones" {
+test "a plan keeps the met cues, upstream and downstream, and not the missed ones" {
   expect answer_for([(6, 128), (3, 34)])
     == "Pan 6: size 44 to 10, Pan 4: size 32 to 36, Hole 8: starting beat 3 to 5"
   expect answer_for([(6, 128), (3, 34), (4, 52)]) == "would miss another"
