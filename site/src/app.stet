@@ -33,7 +33,7 @@ claim never uses Attic.new except [
 ]
 
 // Nothing is played or predicted without regard to the repeat.
-claim never uses Attic.advance except [Attic.play]
+claim never uses Attic.move_water except [Attic.play]
 
 claim never uses studio.start_over except [
   studio.open,

@@ -84,16 +84,19 @@ spec fn has_passed_on(fall: Fall, layout: Layout, falling: [Fall]) -> Bool {
 
 pub spec fn Attic.is_going_round(self) -> Bool { @layout.repeat is some(last) and @beat >= last }
 
-spec fn advanced(attic: Attic) -> (Attic, Report) {
+spec fn with_water_moved(attic: Attic) -> (Attic, Report) {
   var next = attic
-  report = next.advance()
+  report = next.move_water()
   (next, report)
 }
 
 // Plays the next beat. At the repeat or past it, that's beat 1 of a dry attic.
 pub fn Attic.play(edit self) -> ignorable Report {
   spec goes_round = old @is_going_round()
-  claim identical((self, result), advanced(if goes_round { Attic(old @layout) } else { old self }))
+  claim identical(
+    (self, result),
+    with_water_moved(if goes_round { Attic(old @layout) } else { old self }),
+  )
   claim @beat == (if goes_round { 1 } else { old @beat + 1 }) and identical(@layout, old @layout)
 
   // No beat after the repeat is ever played.
@@ -108,11 +111,11 @@ pub fn Attic.play(edit self) -> ignorable Report {
   }
 
   if not @layout.reaches(@beat + 1) { self = Attic(@layout) }
-  @advance()
+  @move_water()
 }
 
-// Moves the water on by a beat, whatever the repeat is.
-pub fn Attic.advance(edit self) -> ignorable Report {
+// The part of `play` that comes after any going round. It takes no notice of the repeat.
+fn Attic.move_water(edit self) -> ignorable Report {
   claim @beat == old @beat + 1 and identical(@layout, old @layout)
   claim @leaked == old @leaked + @layout.holes.values().count(hole => hole.drips_on(@beat))
 

@@ -7,7 +7,7 @@ test "a drip sounds the upper of two pans, a beat for each shelf after it leaves
   var attic = Attic(layout_of([(4, Hole { gap: 16 })], [pan_on(3, 4, 8), pan_on(1, 4, 8)]))
   var heard = List<(Int, Int)>()
   for beat in 1..=20 {
-    for strike in attic.advance().strikes { heard.push((beat, strike.pan)) }
+    for strike in attic.play().strikes { heard.push((beat, strike.pan)) }
   }
 
   expect heard == [(3, 2), (19, 2)]
@@ -16,14 +16,14 @@ test "a drip sounds the upper of two pans, a beat for each shelf after it leaves
 test "a drip with no pan in its path reaches the floor" {
   var attic = attic_after(5, layout_of([(4, Hole { gap: 16 })], [pan_on(0, 3, 8)]))
   expect counts(attic) == (1, 0, 0)
-  expect attic.advance().misses.map(fall => fall.column) == [4]
+  expect attic.play().misses.map(fall => fall.column) == [4]
   expect counts(attic) == (0, 0, 1)
 }
 
 test "a pan tips all its water into the one below, which tips in its turn" {
   var attic = attic_after(7, cascade())
   expect attic.water_in(1) == 3
-  expect attic.advance().spills == [Spill { pan: 1, drops: 4 }]
+  expect attic.play().spills == [Spill { pan: 1, drops: 4 }]
   expect counts(attic) == (4, 0, 0)
   expect attic_after(10, cascade()).water_in(2) == 4
   expect counts(attic_after(18, cascade())) == (8, 1, 0)
@@ -36,7 +36,7 @@ test "a pan that's taken away drops its water on the one beneath" {
   layout.remove_pan(1)
   attic.rearrange(layout)
   expect counts(attic) == (3, 0, 0)
-  attic.advance()
+  attic.play()
   expect attic.water_in(2) == 3
 }
 
@@ -46,7 +46,7 @@ test "a moved pan keeps its water, and tips on the next beat if that's now too m
   layout.put_pan(1, Pan { ..pan_on(3, 7, 4), tipping_point: 50 })
   attic.rearrange(layout)
   expect attic.water_in(1) == 3
-  expect attic.advance().spills == [Spill { pan: 1, drops: 3 }]
+  expect attic.play().spills == [Spill { pan: 1, drops: 3 }]
 }
 
 test "a pan that's put above a falling drip doesn't take it from the pan below" {
@@ -54,7 +54,7 @@ test "a pan that's put above a falling drip doesn't take it from the pan below" 
   var attic = attic_after(3, layout)
   layout.add_pan(pan_on(0, 0, 9))
   attic.rearrange(layout)
-  expect attic.advance().strikes.map(strike => strike.pan) == [1]
+  expect attic.play().strikes.map(strike => strike.pan) == [1]
 }
 
 test "the beat after the repeat is beat 1, with everything dry and a new count" {
@@ -79,7 +79,7 @@ fn is_in(drop: ModelDrop, pan: Pan) -> Bool {
   drop.is_resting and drop.column == pan.spot.column and drop.level == pan.spot.shelf
 }
 
-fn advance_model(edit drops: List<ModelDrop>, layout: Layout, beat: Int) {
+fn play_model(edit drops: List<ModelDrop>, layout: Layout, beat: Int) {
   for edit drop in drops {
     drop.is_resting = true
     if drop.level < 4 and not layout.pans.any((_, pan) => is_in(drop, pan)) {
@@ -121,7 +121,7 @@ fn expect_same_as_model(layout: Layout) {
     beat = 1 + played % (layout.repeat else 60)
     if beat == 1 { drops = [] }
     attic.play()
-    advance_model(edit drops, layout, beat)
+    play_model(edit drops, layout, beat)
     expect attic.beat == beat and attic.leaked == drops.size
     expect attic.in_air() == drops.count(drop => not drop.is_resting)
     for number, pan in layout.pans {

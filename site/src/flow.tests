@@ -16,7 +16,7 @@ fn expect_same_spills(layout: Layout, beats: Size) {
   inflows = inflows_of(layout, beats)
   var attic = Attic(layout)
   for beat in 1..=beats {
-    spills = attic.advance().spills
+    spills = attic.play().spills
     for number, pan in layout.pans {
       drops = spills.sum(spill => if spill.pan == number { spill.drops } else { 0 })
       departure = departure_for(pan, beat)

@@ -61,6 +61,6 @@ task keep_time {
 }
 
 fn play_beat() {
-  report = studio.advance()
+  report = studio.play()
   Speaker.play_beat(sounds_of(report, studio.attic, studio.tuning), 60.0 / F64(studio.tempo))
 }

@@ -5,7 +5,7 @@ import ./piece_code { decode }
 
 fn sounds_on(beat: Int, layout: Layout) -> List<Sound> {
   var attic = attic_after(beat - 1, layout)
-  report = attic.advance()
+  report = attic.play()
   sounds_of(report, attic, :major)
 }
 
@@ -123,7 +123,7 @@ test "two splashes that are just alike make one chord" {
   attic.rearrange(layout)
   layout.remove_pan(2)
   attic.rearrange(layout)
-  report = attic.advance()
+  report = attic.play()
   sounds = sounds_of(report, attic, :major)
   expect sounds.count(it => it.voice is :swell(_)) == 3
   expect sounds.count(it => it.voice is :ring(_, _)) == 2
@@ -155,7 +155,7 @@ test "of several spills at once, the largest is the one that sloshes" {
 test "each drip or splash rings just once on its beat" (holes: (Hole, Hole), pans: List<Pan>) {
   var attic = Attic(crowded_layout(holes, pans))
   for _ in 0..60 {
-    report = attic.advance()
+    report = attic.play()
     rings = sounds_of(report, attic, :major).filter(it => it.voice is :ring(_, _))
     expect rings.filter(it => it.beats_late == 0.0).map(it => it.column)
       == report.strikes.map(it => it.fall.column).sorted()
@@ -166,7 +166,7 @@ test "cues change no water or sound" (holes: (Hole, Hole), pans: List<Pan>) {
   var cued = Attic(crowded_layout(holes, pans))
   var plain = Attic(crowded_layout(holes, pans.map(pan => Pan { ..pan, cue: none })))
   for _ in 0..40 {
-    (report, plain_report) = (cued.advance(), plain.advance())
+    (report, plain_report) = (cued.play(), plain.play())
     expect report == plain_report
     expect sounds_of(report, cued, :major) == sounds_of(plain_report, plain, :major)
   }

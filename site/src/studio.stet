@@ -48,7 +48,7 @@ pub live selected: Item? = if @last_selected is some(item) and has_item(@layout,
   none
 }
 
-pub fn advance() -> Report {
+pub fn play() -> Report {
   report = @attic.play()
   if @attic.beat == 1 { still_the_pans() }
   for strike in report.strikes { @struck_on[strike.pan] = @attic.beat }

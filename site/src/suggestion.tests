@@ -48,8 +48,8 @@ test "there's a size for the beat of the repeat, and for none after it" {
 
 fn really_tips(attic: Attic, number: PanNumber, size: PanSize, beat: Int) -> Bool {
   var future = resized(attic, number, size)
-  while future.beat < beat - 1 { future.advance() }
-  future.advance().spills.any(spill => spill.pan == number)
+  while future.beat < beat - 1 { future.play() }
+  future.play().spills.any(spill => spill.pan == number)
 }
 
 type FewBeats = Int where 1 <= it <= 24
@@ -78,7 +78,7 @@ test "late in a piece, a size is found for every beat that has one, up to the ho
     for size in 4..=64 {
       var future = resized(attic, number, size)
       for beat in 701..=1212 {
-        if future.advance().spills.any(spill => spill.pan == number) { possible.add(beat) }
+        if future.play().spills.any(spill => spill.pan == number) { possible.add(beat) }
       }
     }
 
