@@ -35,12 +35,15 @@ pub fn pans_on_cue(layout: Layout) -> Set<PanNumber> {
   met
 }
 
+// The cues that a plan has to keep, and that the advice warns of missing: those that would be met
+// with no repeat. A repeat only cuts a piece short, so every cue that's met now is among them.
+pub fn cues_to_keep(layout: Layout) -> Set<PanNumber> { pans_on_cue(layout.without_repeat()) }
+
 spec fn is_lost(layout: Layout, changed: Layout, number: PanNumber) -> Bool {
   is_met(layout, number) and not is_met(changed, number)
 }
 
-// The pans whose cues this change would miss, in order. That's either as things are, or once the
-// repeat is cleared.
+// The pans whose cues this change should keep and doesn't, in order.
 pub fn cues_lost(layout: Layout, changed: Layout) -> List<PanNumber> {
   claim every number: PanNumber {
     result.has(number)
@@ -48,15 +51,13 @@ pub fn cues_lost(layout: Layout, changed: Layout) -> List<PanNumber> {
         or is_lost(layout.without_repeat(), changed.without_repeat(), number))
   }
 
-  lost = lost_between(layout, changed)
-  if layout.repeat is none and changed.repeat is none { return lost.sorted() }
-  lost_if_cleared = lost_between(layout.without_repeat(), changed.without_repeat())
-  (lost + lost_if_cleared.filter(number => not lost.has(number))).sorted()
-}
+  var lost = cues_to_keep(layout).difference(cues_to_keep(changed))
 
-fn lost_between(layout: Layout, changed: Layout) -> List<PanNumber> {
-  claim every number: PanNumber { result.has(number) == is_lost(layout, changed, number) }
+  // For a new size or start, asking again with the repeat finds no more. But that's only tested,
+  // and the claim is also about the attic as it really plays, so its proof needs this.
+  if layout.repeat is not none or changed.repeat is not none {
+    lost.add_all(pans_on_cue(layout).difference(pans_on_cue(changed)))
+  }
 
-  (met, still_met) = (pans_on_cue(layout), pans_on_cue(changed))
-  layout.pans.keys().filter(number => met.has(number) and not still_met.has(number))
+  lost.into_list().sorted()
 }

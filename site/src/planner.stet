@@ -1,5 +1,5 @@
 // Finds the best plan for a cue. It tries every one on flows, and then plays the best in the attic.
-import ./cues { pans_on_cue }
+import ./cues { cues_to_keep }
 import ./flow {
   Flow, course_from, holes_upstream, inflows_of, joined, pans_upstream, departure_for, spilled,
   is_tipped_by, without,
@@ -59,9 +59,8 @@ fn choices_for(pan: Pan) -> List<Choice> {
 // what reaches it from elsewhere, which no size on the course can change.
 data Stage { number: PanNumber, choices: List<Choice>, side_flow: Flow, cue_departure: Size? }
 
-// `cue_departures` has the pan that's being planned for, and each whose cue would be met with no
-// repeat. `can_meet_cue` says whether any changes so far have met the cue, whatever they did to the
-// others.
+// `cue_departures` has the pan that's being planned for, and each of the cues to keep.
+// `can_meet_cue` says whether any changes so far have met the cue, whatever they did to the others.
 type Search {
   layout: Layout,
   target: PanNumber,
@@ -72,11 +71,11 @@ type Search {
 }
 
 fn Search.new(layout: Layout, target: PanNumber) -> Search {
-  met = pans_on_cue(layout.without_repeat())
+  to_keep = cues_to_keep(layout)
   var cue_departures = Map<PanNumber, Size>()
   for number, pan in layout.pans {
     cue = pan.cue else continue
-    if number == target or met.has(number) { cue_departures[number] = departure_for(pan, cue) }
+    if number == target or to_keep.has(number) { cue_departures[number] = departure_for(pan, cue) }
   }
 
   resizable = [target] + pans_upstream(layout, target)
