@@ -8,14 +8,23 @@ import ./studio
 // A press that stays within this many pixels of where it began is a tap, even across an edge.
 const slip_pixels = 8.0
 
-// `start` is where in the window the press began, until it has gone further than a slip.
-data Drag { pointer: Int, from: Place, over: Place?, start: (F64, F64)?, has_left: Bool = false }
+// What a press has been so far. It only ever goes on to a later case.
+type Gesture =
+  // It has stayed close to where in the window it began.
+  | tap(x: F64, y: F64)
+  // It has gone further, but has never left its own place.
+  | drag_in_place
+  // It has left its place, though it may have come back.
+  | drag(over: Place?)
 
-var drag: Drag? = none
+// A pointer that's down on a pan or a hole.
+data Press { pointer: Int, from: Place, gesture: Gesture }
 
-// A press on a pan or a hole is dealt with when it's let go. A click may follow, on that place or
-// the next, and mustn't put a new pan there.
-var was_held = false
+var press: Press? = none
+
+// Whether the pointer last went down on a pan or a hole. If so, `end_press` does all that's needed.
+// A click may follow, on that place or the next, and mustn't put a new pan there.
+var is_click_from_press = false
 
 // Tab stops at just this place, and the arrow keys reach the others.
 var tab_stop = Place.roof(0)
@@ -25,9 +34,9 @@ pub view PlaceButtons() {
     class="places"
     role="group"
     aria-label="The attic"
-    on.pointermove={follow(event)}
-    on.pointerup={let_go(event)}
-    on.pointercancel={@drag = none}
+    on.pointermove={follow_press(event)}
+    on.pointerup={end_press(event)}
+    on.pointercancel={@press = none}
   >
     for i, place in all_places key i { <PlaceButton place={place}/> }
   </div>
@@ -35,8 +44,9 @@ pub view PlaceButtons() {
 
 view PlaceButton(place: Place) {
   live item = item_at(studio.layout, place)
-  live is_target =
-    @drag is some(drag) and drag.over == place and can_move(studio.layout, drag.from, place)
+  live is_target = @press is some(press)
+    and press.gesture == :drag(place)
+    and can_move(studio.layout, press.from, place)
 
   (top, height) = place_band(place)
 
@@ -53,10 +63,11 @@ view PlaceButton(place: Place) {
     style.width="{100.0 * column_width / scene_width}%"
     style.height="{100.0 * height / scene_height}%"
     on.focus={@tab_stop = place}
-    on.click={if event.click_count == 0 or not @was_held { choose(place) }}
-    on.pointerdown={take_hold(place, event)}
+    on.click={handle_click(place, event)}
+    on.pointerdown={begin_press(place, event)}
+    // With a handler here, the pointer's moves still reach the attic when it's dragged outside.
     on.pointermove={}
-    on.keydown={press(place, event)}
+    on.keydown={handle_key(place, event)}
   >
     if @item is none {
       <Icon name={if @is_target { icons.arrow_down_to_line } else { icons.plus }}/>
@@ -85,33 +96,45 @@ fn choose(place: Place) {
   if studio.selected is some(:pan(number)) { playback.tap(number) }
 }
 
-fn take_hold(place: Place, event: PointerEvent) {
-  @was_held = event.button == 0 and item_at(studio.layout, place) is not none
-  if not @was_held { return }
-  start = (event.client_x, event.client_y)
-  @drag = Drag { pointer: event.id, from: place, over: place, start }
+// A click chooses what no press does: an empty place, or any place by the keys or a screen reader.
+fn handle_click(place: Place, event: PointerEvent) {
+  // A click that no pointer made has a count of 0, and the pointer's last press has no part in it.
+  is_by_pointer = event.click_count > 0
+  if not (is_by_pointer and @is_click_from_press) { choose(place) }
 }
 
-fn follow(event: PointerEvent) {
-  held = @drag else return
+fn begin_press(place: Place, event: PointerEvent) {
+  @is_click_from_press = event.button == 0 and item_at(studio.layout, place) is not none
+  if not @is_click_from_press { return }
+  @press = Press { pointer: event.id, from: place, gesture: :tap(event.client_x, event.client_y) }
+}
+
+fn follow_press(event: PointerEvent) {
+  held = @press else return
   if held.pointer != event.id { return }
-  if held.start is some((x, y)) and (event.client_x - x).hypot(event.client_y - y) <= slip_pixels {
-    return
+  over = place_under(event.x * scene_width / event.width, event.y * scene_height / event.height)
+  gesture: Gesture = match held.gesture {
+    :tap(x, y) if (event.client_x - x).hypot(event.client_y - y) <= slip_pixels => return
+    :tap(_, _) | :drag_in_place if over == held.from => :drag_in_place
+    else => :drag(over)
   }
 
-  over = place_under(event.x * scene_width / event.width, event.y * scene_height / event.height)
-  @drag = Drag { ..held, over, start: none, has_left: held.has_left or over != held.from }
+  @press = Press { ..held, gesture }
 }
 
-fn let_go(event: PointerEvent) {
-  held = @drag else return
+// A tap can't wait for its click, since a finger that slips may send that to the next place.
+fn end_press(event: PointerEvent) {
+  held = @press else return
   if held.pointer != event.id { return }
-  if held.over is some(to) { studio.move(held.from, to) }
-  if not held.has_left { choose(held.from) }
-  @drag = none
+  match held.gesture {
+    :tap(_, _) | :drag_in_place => choose(held.from)
+    :drag(over) => if over is some(to) { studio.move(held.from, to) }
+  }
+
+  @press = none
 }
 
-fn press(place: Place, event: KeyEvent) {
+fn handle_key(place: Place, event: KeyEvent) {
   if event.alt or event.ctrl or event.meta { return }
   match event.key {
     "ArrowLeft" => go(place, :left, event.shift)
@@ -119,7 +142,7 @@ fn press(place: Place, event: KeyEvent) {
     "ArrowUp" => go(place, :up, event.shift)
     "ArrowDown" => go(place, :down, event.shift)
     "Delete" | "Backspace" => if item_at(studio.layout, place) is some(item) { studio.remove(item) }
-    "Escape" if @drag is not none => @drag = none
+    "Escape" if @press is not none => @press = none
     else => return
   }
 
