@@ -2,6 +2,7 @@
 import icons { Icon }
 import ./aim { Aim }
 import ./cue_panel { CuePanel }
+import ./history { Knob }
 import ./layout {
   Column, Hole, Metal, Pan, PanNumber, Pour, largest_size, longest_gap, smallest_size,
 }
@@ -74,7 +75,7 @@ view HoleSettings(column: Column, hole: Hole) {
 
 view PanSettings(number: PanNumber, pan: Pan) {
   // The pan is sounded whenever a change gives it another voice or note.
-  fn change(changed: Pan, knob: studio.Knob? = none) {
+  fn change(changed: Pan, knob: Knob? = none) {
     water = studio.attic.water_in(number)
     is_new_note = studio.tuning.note_of(changed, water) != studio.tuning.note_of(pan, water)
     studio.set_pan(number, changed, knob: knob)

@@ -1,16 +1,13 @@
 // The piece that's being played, the water in its attic, and every way of changing them.
-import extra/undo
 import ./attic { Attic, Report }
 import ./cues { pans_on_cue }
 import ./forecast { skipped_ahead }
-import ./layout { Column, Gap, Hole, PanNumber, Pan, Repeat }
+import ./history { History, Knob, Version }
+import ./layout { Column, Gap, Hole, Layout, Pan, PanNumber, Repeat }
 import ./piece { Piece, Preset, Tempo }
 import ./pitch { Tuning }
-import ./places { Item, Place, add_item, has_item, item_at, move_item, remove_item }
+import ./places { Item, Place, add_item, can_move, has_item, item_at, move_item, remove_item }
 import ./plan { Plan }
-
-// A setting that has a slider. A run of changes to the same one is undone as one step.
-pub type Knob = tempo | gap(Column) | delay(Column) | size(PanNumber) | tipping_point(PanNumber)
 
 const first_piece = Preset.shower.piece()
 
@@ -29,11 +26,7 @@ pub var tipped_on = Map<PanNumber, Int>()
 pub var piece_id = 0
 var last_piece_id = 0
 
-pub data Version { piece: Piece, id: Int }
-
-pub var history = undo.History<Version>.new()
-var last_knob: Knob? = none
-var layout_before_step = first_piece.layout
+pub var history = History()
 var last_selected: Item? = none
 
 pub live layout = @attic.layout
@@ -82,12 +75,12 @@ pub fn open(other: Piece) {
 // Takes up a piece that was saved, which isn't a change to undo.
 pub fn restore(saved: Piece) {
   put_in_place(saved)
-  @history.clear()
+  @history = History()
 }
 
 pub fn let_undo_return_to(saved: Piece) {
-  @history.clear()
-  @history.record(Version { piece: saved, id: new_piece_id() })
+  @history = History()
+  @history.begin_step(Version { piece: saved, id: new_piece_id() })
 }
 
 fn new_piece_id() -> Int {
@@ -99,48 +92,33 @@ pub fn select(item: Item?) { @last_selected = item }
 
 // Selects what's at this place, after adding a hole or a pan if it's empty.
 pub fn choose(place: Place) {
-  var changed = copy @piece
-  select(item_at(@layout, place) else add_item(edit changed.layout, place))
-  change_to(changed)
+  if item_at(@layout, place) is none { change_layout(it => _ = add_item(edit it, place)) }
+  select(item_at(@layout, place))
 }
 
-pub fn move(from: Place, to: Place) -> ignorable Bool {
-  var changed = copy @piece
-  moved = move_item(edit changed.layout, from, to) else return false
-  change_to(changed)
-  select(moved)
-  true
+pub fn move(from: Place, to: Place) {
+  if not can_move(@layout, from, to) { return }
+  change_layout(it => _ = move_item(edit it, from, to))
+  select(item_at(@layout, to))
 }
 
-pub fn remove(item: Item) {
-  var changed = copy @piece
-  remove_item(edit changed.layout, item)
-  change_to(changed)
-}
+pub fn remove(item: Item) { change_layout(it => remove_item(edit it, item)) }
 
 pub fn set_hole(column: Column, hole: Hole, knob: Knob) {
-  var changed = copy @piece
-  changed.layout.holes[column] = hole
-  change_to(changed, knob: knob)
+  change_layout(it => it.holes[column] = hole, knob: knob)
 }
 
 // A short gap pulls the start back. Within one step of Undo, a longer one lets it return.
 pub fn set_gap(column: Column, gap: Gap) {
-  before = if @last_knob == :gap(column) { @layout_before_step } else { @layout }
+  before = @history.layout_before(:gap(column)) else @layout
   set_hole(column, before.holes[column].with_gap(gap), :gap(column))
 }
 
 pub fn set_pan(number: PanNumber, pan: Pan, knob: Knob? = none) {
-  var changed = copy @piece
-  changed.layout.put_pan(number, pan)
-  change_to(changed, knob: knob)
+  change_layout(it => it.put_pan(number, pan), knob: knob)
 }
 
-pub fn set_repeat(repeat: Repeat?) {
-  var changed = copy @piece
-  changed.layout.repeat = repeat
-  change_to(changed)
-}
+pub fn set_repeat(repeat: Repeat?) { change_layout(it => it.repeat = repeat) }
 
 // A plan holds only for the layout that it was found for.
 pub fn use_plan(plan: Plan) {
@@ -151,13 +129,11 @@ pub fn set_tempo(tempo: Tempo) { change_to(Piece { ..@piece, tempo }, knob: :tem
 pub fn set_tuning(tuning: Tuning) { change_to(Piece { ..@piece, tuning }) }
 
 pub fn undo_change() {
-  var earlier = copy @version
-  if @history.undo(edit earlier) { return_to(earlier) }
+  if @history.undo(@version) is some(earlier) { return_to(earlier) }
 }
 
 pub fn redo_change() {
-  var later = copy @version
-  if @history.redo(edit later) { return_to(later) }
+  if @history.redo(@version) is some(later) { return_to(later) }
 }
 
 fn return_to(other: Version) {
@@ -165,22 +141,23 @@ fn return_to(other: Version) {
   @piece_id = other.id
 }
 
+fn change_layout(change: fn(edit Layout), knob: Knob? = none) {
+  var changed = copy @piece
+  change(edit changed.layout)
+  change_to(changed, knob: knob)
+}
+
 fn change_to(changed: Piece, knob: Knob? = none) {
   if changed == @piece { return }
-  if knob is none or knob != @last_knob {
-    @history.record(@version)
-    @layout_before_step = @layout
-  }
-
+  joins_open_step = knob is some(slider) and @history.is_open_for(slider)
+  if not joins_open_step { @history.begin_step(@version, knob: knob) }
   put_in_place(changed)
-  @last_knob = knob
 }
 
 fn put_in_place(other: Piece) {
   @attic.rearrange(other.layout)
   @tempo = other.tempo
   @tuning = other.tuning
-  @last_knob = none
 
   // A new pan mustn't act out the last spill of an old one that had its number.
   @struck_on.retain((number, _) => other.layout.pans.has(number))

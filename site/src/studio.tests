@@ -111,6 +111,23 @@ test "wherever a slider goes in one step of Undo, it ends as if it had gone stra
   }
 }
 
+test "a slider's step outlasts a Redo that does nothing, but not another tab's change" {
+  tab = open_tab("/")
+  tab.click("Select pan 2")
+  tab.type("Size", "9")
+  tab.focus("Start over")
+  tab.press("ctrl+shift+z")
+  tab.type("Size", "10")
+  tab.click("Undo")
+  expect tab.value("Size") == "8"
+
+  tab.type("Size", "11")
+  open_tab("/").type("Tempo", "90")
+  tab.type("Size", "12")
+  tab.click("Undo")
+  expect tab.value("Size") == "11" and tab.is_disabled("Undo")
+}
+
 test "undoing a new hole leaves nothing selected" {
   tab = open_tab("/")
   tab.click("Poke a hole over column 1")
