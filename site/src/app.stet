@@ -6,10 +6,12 @@ import ./cue_panel
 import ./cues
 import ./earlier { Earlier }
 import ./earlier_dialog { EarlierDialog }
+import ./earlier_store
 import ./help { Help }
 import ./inspector { Inspector }
+import ./links
 import ./playback
-import ./saving
+import ./saving  // Its task loads and saves the piece.
 import ./scene { Scene }
 import ./sound_panel { SoundPanel }
 import ./speaker { Speaker, WebSpeaker }
@@ -42,12 +44,12 @@ claim never uses studio.start_over except [
   playback.hear,
 ]
 
-claim never uses studio.open except [toolbar.AtticsMenu, saving.open_link]
+claim never uses studio.open except [toolbar.AtticsMenu, links.open_from_address]
 claim never uses playback.hear except [cue_panel.CuePanel]
 
 // An earlier attic is deleted only once the listener has said yes.
-claim before saving.delete(_) { dialog.confirm returned true }
-claim never uses Earlier.delete except [saving.delete]
+claim before earlier_store.delete(_) { dialog.confirm returned true }
+claim never uses Earlier.delete except [earlier_store.delete]
 
 view Page() {
   <main class="dark" on.keydown={help.run_shortcut(event)}>

@@ -2,7 +2,7 @@
 import icons { Icon }
 import widgets/dialog
 import ./earlier { Entry, Name, longest_name }
-import ./saving
+import ./earlier_store
 
 var is_open = false
 
@@ -12,7 +12,9 @@ action ask_to_delete(entry: Entry) {
   skip if running
 
   question = "Delete “{entry.label()}”?"
-  if await dialog.confirm(question, accept: "Delete", is_destructive: true) { saving.delete(entry) }
+  if await dialog.confirm(question, accept: "Delete", is_destructive: true) {
+    earlier_store.delete(entry)
+  }
 }
 
 pub view EarlierDialog() {
@@ -20,8 +22,8 @@ pub view EarlierDialog() {
     <dialog.Dialog aria-label="Your earlier attics" on.close={@is_open = false}>
       <h2>"Your earlier attics"</h2>
       <ul class="list" aria-label="Earlier attics" tabindex="-1" autofocus>
-        for entry in saving.earlier_entries { <Row entry={entry}/> }
-        if saving.earlier_entries.is_empty() { <li class="muted">"There are none left."</li> }
+        for entry in earlier_store.entries { <Row entry={entry}/> }
+        if earlier_store.entries.is_empty() { <li class="muted">"There are none left."</li> }
       </ul>
       <footer><button on.click={@is_open = false}>"Close"</button></footer>
     </dialog.Dialog>
@@ -51,7 +53,7 @@ view RenameDialog(entry: Entry, on.close) {
 
   fn save() {
     accepted = @name else return
-    saving.rename(entry, accepted)
+    earlier_store.rename(entry, accepted)
     on.close()
   }
 

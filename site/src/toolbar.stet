@@ -1,10 +1,11 @@
 import icons { Icon }
 import widgets/menus
 import ./earlier_dialog
+import ./earlier_store
 import ./help
+import ./links
 import ./piece { Preset }
 import ./playback
-import ./saving
 import ./studio
 
 pub view Transport() {
@@ -73,7 +74,7 @@ pub view PieceTools() {
     >
       <Icon name={icons.redo_2}/>
     </button>
-    <button class="ghost" on.click={saving.copy_link()}>
+    <button class="ghost" on.click={links.copy_link()}>
       <Icon name={icons.link}/>"Copy a link"
     </button>
     <button class="ghost icon" aria-label="Help" data-tip="Help" on.click={help.open()}>
@@ -91,13 +92,13 @@ view AtticsMenu() {
     for preset in Preset.all {
       <menus.MenuItem on.click={studio.open(preset.piece())}>{preset.label}</menus.MenuItem>
     }
-    if not saving.earlier_entries.is_empty() {
+    if not earlier_store.entries.is_empty() {
       <hr/>
       <menus.MenuItem aria-haspopup="dialog" on.click={earlier_dialog.open()}>
         <Icon name={icons.pencil}/>"Name or delete your attics…"
       </menus.MenuItem>
     }
-    for entry in saving.earlier_entries {
+    for entry in earlier_store.entries {
       <menus.MenuItem on.click={studio.open(entry.piece)}>
         <span class="own">{entry.label()}</span>
       </menus.MenuItem>
