@@ -1,5 +1,5 @@
-import test_tabs { css, open_tab, wait }
-import ./page_helpers { counter, is_tipping, play_beats, tally }
+import test_tabs { becomes_true, css, open_tab, wait }
+import ./page_helpers { advice, counter, is_tipping, next_spill, play_beats, tally }
 
 with test_tabs
 
@@ -62,4 +62,17 @@ test "on a phone everything fits, with a pan's settings right under the attic" {
 test "clicking and typing at random breaks nothing" {
   set_time_limit(120s)
   open_tab("/").run_random_steps(120)
+}
+
+test "README.md's example works as shown" {
+  tab = open_tab("/")
+  tab.click("Pan 2 on shelf 1, column 4")
+  expect next_spill(tab, 2) == "beat 18"
+  tab.type("Tip it on beat", "30")
+  expect advice(tab) == ["At size 13, it would tip on beat 30.", "Use size 13"]
+  tab.click("Use size 13")
+  expect next_spill(tab, 2) == "beat 30"
+  tab.click("Let it rain")
+  expect becomes_true(11s, () => is_tipping(tab, 2))
+  expect counter(tab) == "Beat 30"
 }
