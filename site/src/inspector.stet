@@ -8,6 +8,7 @@ import ./layout {
 }
 import ./places { Item }
 import ./playback
+import ./size_advice { SizeAdvice }
 import ./slider { Slider }
 import ./studio
 
@@ -118,7 +119,7 @@ view PanSettings(number: PanNumber, pan: Pan) {
       }
     </div>
   </div>
-  <Aim number={number} pan={pan}/>
+  <Aim number={number} pan={pan}><SizeAdvice number={number} pan={pan}/></Aim>
   <CuePanel number={number} pan={pan}/>
 }
 

@@ -1,67 +1,15 @@
-// Offers a size at which a pan would tip on the wanted beat. `advice_for` decides what the advice
-// will be, and the views only put it into words.
+// Puts the size advice into words and buttons. What it will be is decided in advice.stet.
+import ./advice
+import ./aim { aim_at }
 import ./cues { cues_lost }
 import ./layout { Pan, PanNumber, PanSize }
 import ./never_comes { NeverComes }
 import ./studio
-import ./suggestion {
-  Suggestion, horizon, reachable_beats, suggest_size, suggest_size_from_start, tips_from_start,
-}
+import ./suggestion { Suggestion, horizon, reachable_beats }
 
-type Advice =
-  | ask_for_beat
-  | not_a_beat
-  | never_comes(beat: Int)
-  | too_far_off
-  | played(beat: Int)
-  | sizes(beat: Int, this_time: ThisTime, next_time: NextTime)
-
-// What's said about this time round, which is the only one if there's no repeat.
-type ThisTime = offer(Suggestion, is_just_this_time: Bool) | no_size(offers_beats: Bool) | nothing
-
-type NextTime = offer(Suggestion) | no_size | nothing
-
-// `wanted` is none if what's typed is blank, or isn't a number.
-pub view SizeAdvice(number: PanNumber, pan: Pan, wanted: Int?, is_blank: Bool, on.try_beat: Int) {
-  // Each search is a live value of its own, so it's made only if the advice needs it. The first is
-  // made afresh on every beat, since the pan goes on filling. The others start dry, so they aren't.
-  live for_this_time = suggest_size(studio.attic, number, try wanted)
-  live for_next_time = suggest_size_from_start(studio.layout, number, try wanted)
-  live size = @for_this_time?.size
-  live works_next_time = wanted is some(beat)
-    and @size is some(size)
-    and tips_from_start(studio.layout.with_size(number, size), number, beat)
-
-  live advice = advice_for(wanted)
-
-  fn advice_for(typed: Int?) -> Advice {
-    beat = typed else return if is_blank { :ask_for_beat } else { :not_a_beat }
-    if beat < 1 { return :not_a_beat }
-    if not studio.layout.reaches(beat) { return :never_comes(beat) }
-    if beat > studio.attic.beat + horizon { return :too_far_off }
-
-    has_passed = beat <= studio.attic.beat
-    if studio.repeat is none {
-      if has_passed { return :played(beat) }
-      now = @for_this_time else return :sizes(beat, :no_size(offers_beats: true), :nothing)
-      return :sizes(beat, :offer(now, is_just_this_time: false), :nothing)
-    }
-
-    if @for_this_time is some(now) and @works_next_time {
-      return :sizes(beat, :offer(now, is_just_this_time: false), :nothing)
-    }
-
-    match (@for_this_time, @for_next_time) {
-      (some(now), some(next)) => :sizes(beat, :offer(now, is_just_this_time: true), :offer(next))
-      (some(now), none) => :sizes(beat, :offer(now, is_just_this_time: true), :no_size)
-      (none, some(next)) if has_passed => :sizes(beat, :nothing, :offer(next))
-      (none, some(next)) => :sizes(beat, :no_size(offers_beats: true), :offer(next))
-      (none, none) => :sizes(beat, :no_size(offers_beats: not has_passed), :nothing)
-    }
-  }
-
+pub view SizeAdvice(number: PanNumber, pan: Pan) {
   <div class="advice" role="status">
-    match @advice {
+    match advice.current {
       :ask_for_beat => <p>
         "Type a beat, or click one on the timeline, to find a size that tips then."
       </p>
@@ -82,9 +30,7 @@ pub view SizeAdvice(number: PanNumber, pan: Pan, wanted: Int?, is_blank: Bool, o
           }
           :no_size(offers_beats) => {
             <NoSize when="on beat {beat}"/>
-            if offers_beats {
-              <NearbyBeats number={number} beat={beat} on.choose={on.try_beat(value)}/>
-            }
+            if offers_beats { <NearbyBeats number={number} beat={beat}/> }
           }
           :nothing => {}
         }
@@ -141,7 +87,7 @@ view LostCues(number: PanNumber, size: PanSize) {
 }
 
 // The beats on either side that some size can reach this time round.
-view NearbyBeats(number: PanNumber, beat: Int, on.choose: Int) {
+view NearbyBeats(number: PanNumber, beat: Int) {
   live reachable = reachable_beats(studio.attic, number, horizon)
   live nearest = [
     @reachable.last_where(it => it < beat),
@@ -154,6 +100,6 @@ view NearbyBeats(number: PanNumber, beat: Int, on.choose: Int) {
     </p>
   }
   for other in @nearest {
-    <button class="small" on.click={on.choose(other)}>"Try beat {other}"</button>
+    <button class="small" on.click={aim_at(number, other)}>"Try beat {other}"</button>
   }
 }
